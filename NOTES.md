@@ -1,0 +1,22 @@
+# Notes
+
+## Open questions for the owner
+1. **What happens to the bushels that blending gains?** Grain below standard moisture is booked with no gain, but it does lower the blend. 1,000 bushels at 10% and 1,000 at 20% are booked as 1,930 dry, yet blend to 15%, where nothing shrinks. So charging all 2,000 at the blend would take more than the bin has. Rounding, and a change of the shrink factor, open the same kind of gap in either direction. For now the gap is settled at the bottom of the bin, and shown in the entry's `adjustment`:
+   - The withdrawal that takes the last wet bushel takes exactly the dry bushels that are left.
+   - Any other is refused if its charge is more than the dry bushels left, so the last of such a bin has to be entered as one withdrawal.
+   - One that would leave more dry bushels than wet ones is charged the excess too.
+2. **Who may use it?** The spec names no sign-in, so there is none. Anyone who can reach the server can record loads and change the shrink factor.
+3. **What are the standard and the factor?** The spec gives neither. There's one pair for the whole elevator, which starts at corn's usual 15.00% and 1.40% a point. Crops with different standards would need a pair for each bin.
+4. **How is a mistyped load corrected?** The spec has no corrections, so an entry can't be edited or voided.
+
+## Rules that must always hold
+1. A withdrawal is charged at the bin's blended moisture, never at one delivery's.
+2. A load at or below standard moisture shrinks by zero.
+3. A bin's dry bushels equal its deliveries' dry bushels minus its withdrawals'.
+4. Nobody takes more from a bin than it holds.
+5. The blended moisture lies between the lowest and highest moisture of the grain still counted in the bin.
+6. A bin never shows more dry bushels than wet ones, so an empty bin shows none.
+7. A load that was recorded is never lost or changed.
+
+## Other rules
+- A withdrawal takes a share of every delivery, so each is "still counted" until the bin is empty.
