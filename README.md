@@ -1,0 +1,3 @@
+# Grain Bin Shrink Ledger
+
+An HTTP service that tracks the grain in a country elevator's bins, as SPEC.md describes.
