@@ -1,0 +1,103 @@
+// What one bin holds, and how a delivery or a withdrawal changes that.
+import ./blend { Blend }
+import ./shrink { is_too_wet, max_bushels, Amount, Bushels, Load, Moisture, Terms }
+
+pub type Stock {
+  pub readonly wet: Amount = 0,
+  pub readonly dry: Amount = 0,
+  pub readonly blend: Blend? = none,
+}
+  // **No phantom grain.** A bin never has more dry bushels than wet ones.
+  claim @dry <= @wet
+  claim (@blend is none) == (@wet == 0)
+
+// One load into or out of a bin. `dry` is what the bin was credited or charged.
+pub data Movement { wet: Load, moisture: Moisture, shrink: Amount, dry: Amount }
+
+// How far a withdrawal's charge was moved to settle the bottom of the bin (NOTES.md, question 1).
+pub fn Movement.adjustment(self) -> Bushels { @dry - (@wet - @shrink) }
+
+pub type Refusal = too_wet | bin_full | not_enough_wet | not_enough_dry
+
+pub fn Stock.empty() -> Stock { Stock {} }
+
+// The blended moisture, or none if the bin is empty.
+pub fn Stock.moisture(self) -> Moisture? { @blend.map(blend => blend.moisture()) }
+
+pub fn Stock.deliver(edit self, terms: Terms, wet: Load, moisture: Moisture) -> Movement {
+  claim fails == (is_too_wet(terms, moisture) or old @wet + wet > max_bushels)
+  claim if fails { identical(self, old self) }
+
+  // **Credited at its own moisture,** and the bin gains just what the entry says.
+  claim if succeeds {
+    result.wet == wet
+      and result.moisture == moisture
+      and terms.shrink(wet, moisture) == some(result.shrink)
+      and result.dry == wet - result.shrink
+      and @wet == old @wet + wet
+      and @dry == old @dry + result.dry
+  }
+
+  // The load is mixed with what's left, and grain that has all gone no longer counts.
+  claim if succeeds {
+    match old @blend {
+      some(blend) => @blend == some(blend.mixed(Load(old @wet), wet, moisture))
+      none => @blend == some(Blend.of(wet, moisture))
+    }
+  }
+
+  shrink = terms.shrink(wet, moisture) else fail Refusal.too_wet
+  if @wet + wet > max_bushels { fail Refusal.bin_full }
+  dry = wet - shrink
+  mixed = match @blend {
+    some(blend) => blend.mixed(Load(@wet), wet, moisture)
+    none => Blend.of(wet, moisture)
+  }
+
+  self = Stock { wet: @wet + wet, dry: @dry + dry, blend: mixed }
+  Movement { wet, moisture, shrink, dry }
+}
+
+pub fn Stock.withdraw(edit self, terms: Terms, wet: Load) -> Movement {
+  // **No overdraft.** More than the bin holds is refused, and less is refused only for its charge.
+  claim if wet > old @wet { fails }
+  claim if wet <= old @wet and (old self).moisture() is some(moisture) {
+    match terms.shrink(wet, moisture) {
+      some(shrink) => fails == (wet < old @wet and wet - shrink > old @dry)
+      none => fails
+    }
+  }
+
+  claim if fails { identical(self, old self) }
+
+  // **Charged at the blend,** and the bin loses just what the entry says.
+  claim if succeeds {
+    result.wet == wet
+      and some(result.moisture) == (old self).moisture()
+      and terms.shrink(wet, result.moisture) == some(result.shrink)
+      and @wet == old @wet - wet
+      and @dry == old @dry - result.dry
+  }
+
+  // The charge is adjusted only to empty the bin, or by the least that keeps `dry` within `wet`.
+  claim if succeeds and @wet > 0 {
+    result.dry == wet - result.shrink or (result.dry > wet - result.shrink and @dry == @wet)
+  }
+
+  claim if @wet > 0 { @blend == old @blend }
+
+  if wet > @wet { fail Refusal.not_enough_wet }
+  moisture = @moisture() else panic("a bin with grain has a blend")
+  shrink = terms.shrink(wet, moisture) else fail Refusal.too_wet
+  if wet == @wet {
+    last = Movement { wet, moisture, shrink, dry: @dry }
+    self = Stock.empty()
+    return last
+  }
+
+  wet_left = @wet - wet
+  dry = max(wet - shrink, @dry - wet_left)
+  if dry > @dry { fail Refusal.not_enough_dry }
+  self = Stock { wet: wet_left, dry: @dry - dry, blend: @blend }
+  Movement { wet, moisture, shrink, dry }
+}
