@@ -4,20 +4,59 @@ import json { Json }
 import server/http { Anyone, Created, NoLimit, Reply, Request, Response }
 import server/rules
 import server/verbs { Verbs }
-import ./state { database, Bin, BinName }
+import ./shrink { Amount, Moisture }
+import ./state { database, Bin, BinName, State }
+import ./stock { Stock }
 
 // The manager's screen shows every bin at once, so there can't be an unlimited number.
 const max_bins = 1_000
 
-pub fn add_routes(edit router: http.Router<()>) { router.write("POST /bins", add) }
+pub fn add_routes(edit router: http.Router<()>) {
+  router.read("GET /bins", list)
+  router.read("GET /bins/:name", show)
+  router.write("POST /bins", add)
+}
 
-data BinView is Json { name: Text }
+// An empty bin's moistures are null.
+pub data BinView {
+  name: Text,
+  wet_bushels: Amount,
+  dry_bushels: Amount,
+  moisture: Moisture?,
+  lowest_moisture: Moisture?,
+  highest_moisture: Moisture?,
+}
+
+pub BinView is Json { writes_null = true }
+
+pub data BinList is Json { bins: List<BinView> }
+
+pub fn view(name: Str, bin: Bin) -> BinView {
+  BinView {
+    name,
+    wet_bushels: bin.stock.wet,
+    dry_bushels: bin.stock.dry,
+    moisture: bin.stock.moisture(),
+    lowest_moisture: bin.stock.blend?.lowest,
+    highest_moisture: bin.stock.blend?.highest,
+  }
+}
+
+pub fn view_all(state: State) -> BinList {
+  BinList { bins: state.bins.all().to_list().map(((name, bin)) => view(name, bin)) }
+}
+
+fn list(_: Anyone, request: Request) -> BinList { database.read(request, state => view_all(state)) }
+
+fn show(_: Anyone, request: Request, name: Str) -> BinView {
+  view(name, error.found(database.read(request, state => state.bins.get(name))))
+}
 
 data NewBin is Json { name: BinName }
 
 fn add(_: Anyone<NoLimit>, request: Request, new: NewBin) -> Response {
   database.write(request, rules.no_caller(), (state, _) => {
-    bin = Bin {}
+    bin = Bin { stock: Stock.empty() }
     if state.bins.has(new.name) or state.bins.has_conflict(new.name, bin) {
       fail error.conflict("There's already a bin with that name.", code: "name_taken")
     }
@@ -27,6 +66,6 @@ fn add(_: Anyone<NoLimit>, request: Request, new: NewBin) -> Response {
     }
 
     state.bins.insert(new.name, bin)
-    Created(BinView { name: new.name }).respond()
+    Created(view(new.name, bin)).respond()
   })
 }

@@ -1,4 +1,5 @@
 // The weighted-average moisture of the grain in a bin.
+import server/store
 import ./shrink { is_rounded, Load, Moisture, Percent }
 
 // The average is kept as the fraction `water / weight`, and is rounded only to be shown or charged.
@@ -13,6 +14,8 @@ pub type Blend {
   pub readonly highest: Moisture,
 }
   claim @lowest.units * @weight.units <= @water <= @highest.units * @weight.units
+
+pub Blend is store.Row
 
 // The blend of one load alone.
 pub fn Blend.of(wet: Load, moisture: Moisture) -> Blend {

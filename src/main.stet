@@ -9,10 +9,12 @@ import server/config
 import server/http
 import server/saved_state
 import ./bins
+import ./loads
 import ./state { database }
 
 fn add_routes(edit router: http.Router<()>) {
   bins.add_routes(edit router)
+  loads.add_routes(edit router)
   router.health("/healthz", () => true)
 }
 

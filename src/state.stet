@@ -1,6 +1,8 @@
 // The stored data, and the rules that every change to it has to pass.
 import server/saved_state { Tx }
 import server/store
+import ./shrink { usual_terms, Bushels, Terms }
+import ./stock { Movement, Stock }
 
 const name_characters = ascii_set_where(c => c is 'a'..='z' | 'A'..='Z' | '0'..='9' | '-' | '_')
 
@@ -9,10 +11,25 @@ pub type BinName = Text
   where 1 <= it.size <= 40 and it.bytes.all(c => name_characters.has(c)),
     "must be 1 to 40 letters, digits, - or _"
 
-pub data Bin {}
+pub data Bin { stock: Stock }
+
+pub type Kind = delivery | withdrawal
+
+// One line of the ledger, with the terms that it was worked out by.
+pub data Entry { bin: Text, at: Moment, kind: Kind, terms: Terms, load: Movement }
+
+// Gives an amount the sign with which this entry changes its bin.
+pub fn Entry.signed(self, amount: Bushels) -> Bushels {
+  match @kind {
+    :delivery => amount
+    :withdrawal => -amount
+  }
+}
 
 pub type State {
   pub bins: store.Table<Text, Bin, store.InMemory, BinIndexes> = store.Table(),  // by name
+  pub entries: store.Table<Int, Entry> = store.Table(),  // by number, from 1
+  pub terms: Terms = usual_terms,
 }
 
 pub State is store.Tables
@@ -28,9 +45,34 @@ BinIndexes is store.Indexes<Text, Bin> {
 
 pub State is saved_state.Stored {
   fn rules(before: State, after: State, edit tx: Tx) {
-    State { bins } = after
+    State { bins, entries, terms: _ } = after
 
     bins_stay = bins.all_changes(before.bins, (_, _, new_bin) => new_bin is not none)
     tx.guard_rule("a bin is never removed", bins_stay)
+
+    entries_stay = entries.all_old_rows(before.entries, _ => false)
+    tx.guard_rule("an entry is never edited or removed", entries_stay)
+
+    dry_adds_up = entries.totals_match(
+      before.entries,
+      key: entry => entry.bin,
+      amount: entry => entry.signed(entry.load.dry).units,
+      totals: bins,
+      totals_before: before.bins,
+      total: bin => bin.stock.dry.units,
+    )
+
+    tx.guard_rule("a bin's dry bushels are the sum of its entries", dry_adds_up)
+
+    wet_adds_up = entries.totals_match(
+      before.entries,
+      key: entry => entry.bin,
+      amount: entry => entry.signed(entry.load.wet).units,
+      totals: bins,
+      totals_before: before.bins,
+      total: bin => bin.stock.wet.units,
+    )
+
+    tx.guard_rule("a bin's wet bushels are the sum of its entries", wet_adds_up)
   }
 }

@@ -1,4 +1,5 @@
 // What one bin holds, and how a delivery or a withdrawal changes that.
+import server/store
 import ./blend { Blend }
 import ./shrink { is_too_wet, max_bushels, Amount, Bushels, Load, Moisture, Terms }
 
@@ -10,6 +11,8 @@ pub type Stock {
   // **No phantom grain.** A bin never has more dry bushels than wet ones.
   claim @dry <= @wet
   claim (@blend is none) == (@wet == 0)
+
+pub Stock is store.Row
 
 // One load into or out of a bin. `dry` is what the bin was credited or charged.
 pub data Movement { wet: Load, moisture: Moisture, shrink: Amount, dry: Amount }

@@ -1,0 +1,64 @@
+// Each test breaks a rule in `State.rules` on purpose, so that it's noticed if the rule is
+// weakened.
+
+const no_time = Moment.epoch()
+
+// Two bins, of which north has had 1,000 bushels at 16% and 1,000 at 20%.
+fn filled() -> State {
+  var state = State {}, stock = Stock.empty()
+  for number, moisture in [shrink.Moisture(16), shrink.Moisture(20)] {
+    load = stock.deliver(state.terms, 1000.0, moisture)
+    state.entries.insert(number + 1, Entry {
+      bin: "north",
+      at: no_time,
+      kind: :delivery,
+      terms: state.terms,
+      load,
+    })
+  }
+
+  state.bins.insert("north", Bin { stock })
+  state.bins.insert("south", Bin { stock: Stock.empty() })
+  state
+}
+
+// Returns the rule that a change to `filled()` breaks, or "" if it's allowed.
+fn broken_by<E>(change: fn(edit State) fails E) -> Text {
+  before = filled()
+  var after = copy before, tx = saved_state.fake_tx("", no_time)
+  change(edit after)
+  saved_state.run_rules(before, after, edit tx)
+  if tx.broken_rule is some(rule) { "{rule}" } else { "" }
+}
+
+// Makes a delivery to north, whose entry is tampered with before it's saved.
+fn broken_by_delivery(tamper: fn(edit Entry)) -> Text {
+  broken_by(state => {
+    var bin = state.bins.get("north") else panic("north exists")
+    load = bin.stock.deliver(state.terms, 100.0, 18.00)
+    var entry = Entry { bin: "north", at: no_time, kind: :delivery, terms: state.terms, load }
+    tamper(edit entry)
+    state.entries.insert(3, entry)
+    state.bins.put("north", bin)
+  })
+}
+
+test "a bin is never removed" {
+  expect broken_by(state => state.bins.remove("south")).contains("never removed")
+}
+
+test "an entry is never edited or removed" {
+  expect broken_by(state => state.entries.remove(1)).contains("never edited")
+  expect broken_by(state => {
+    _ = state.entries.update(1, entry => { entry.at += 1h })
+  }).contains("never edited")
+}
+
+test "a bin's bushels are the sum of its entries" {
+  expect broken_by_delivery(_ => {}) == ""
+  expect broken_by_delivery(entry => { entry.load.dry += 0.1 }).contains("dry bushels")
+  expect broken_by_delivery(entry => { entry.load.wet += 0.1 }).contains("wet bushels")
+  expect broken_by_delivery(entry => { entry.bin = "south" }).contains("dry bushels")
+  expect broken_by(state => state.bins.put("north", Bin { stock: Stock.empty() }))
+    .contains("dry bushels")
+}
