@@ -11,6 +11,7 @@ import ./stock { Refusal }
 
 pub fn add_routes(edit router: http.Router<()>) {
   router.write("POST /bins/:name/deliveries", deliver)
+  router.write("POST /bins/:name/withdrawals", withdraw)
 }
 
 data Delivery is Json { wet_bushels: Load, moisture: Moisture }
@@ -29,6 +30,21 @@ fn deliver(_: Anyone<NoLimit>, request: Request, name: Str, delivery: Delivery) 
       terms: state.terms,
       load,
     })
+  })
+}
+
+// There's no moisture here, because the bin's blend decides it.
+data Withdrawal is Json { wet_bushels: Load }
+
+fn withdraw(_: Anyone<NoLimit>, request: Request, name: Str, withdrawal: Withdrawal) -> Response {
+  database.write(request, rules.no_caller(), (state, tx) => {
+    var bin = error.found(state.bins.get(name))
+    load = bin.stock.withdraw(state.terms, withdrawal.wet_bushels) catch refusal {
+      fail error_for(refusal)
+    }
+
+    entry = Entry { bin: name, at: tx.now, kind: :withdrawal, terms: state.terms, load }
+    record(edit state, bin, entry)
   })
 }
 

@@ -1,5 +1,6 @@
 // These tests run the real server on a simulated network, disk and clock.
 import json
+import tasks
 import server/scenarios { Reply, anonymous, kill, power_loss, start }
 
 with scenarios
@@ -70,5 +71,81 @@ test "a delivery that makes no sense is refused, and changes nothing" {
     expect deliver("nowhere", "1", "15").status() == 404
     expect anonymous().get("/bins/nowhere").status() == 404
     expect holdings("north") == "0.0 0.0 null"
+  })
+}
+
+fn withdraw(bin: Str, wet: Str) -> Reply {
+  anonymous().post("/bins/{bin}/withdrawals", "\{\"wet_bushels\":{wet}}")
+}
+
+// North then has 4,000 wet bushels at 17%, which are 3,888 dry.
+fn fill_north() {
+  expect add_bin("north").status() == 201
+  expect deliver("north", "3000", "16").status() == 201
+  expect deliver("north", "1000", "20").status() == 201
+}
+
+test "a withdrawal comes out at the blend, and can't name a moisture of its own" {
+  with_server(() => {
+    fill_north()
+    expect anonymous().post("/bins/north/withdrawals", `{"wet_bushels":500,"moisture":20}`).status()
+      == 400
+    ticket = withdraw("north", "500")
+    expect ticket.text_at("kind") == "withdrawal" and ticket.json_at("moisture") == "17.00"
+    expect ticket.json_at("dry_bushels") == "486.0" and ticket.json_at("adjustment") == "0.0"
+    expect holdings("north") == "3500.0 3402.0 17.00"
+  })
+}
+
+test "a bin can be emptied, but not overdrawn" {
+  with_server(() => {
+    fill_north()
+    expect withdraw("north", "4000.1").text_at("error") == "not_enough_grain"
+    expect withdraw("north", "-1").status() == 400 and withdraw("nowhere", "1").status() == 404
+    expect withdraw("north", "4000").json_at("dry_bushels") == "3888.0"
+    expect holdings("north") == "0.0 0.0 null"
+    expect withdraw("north", "0.1").status() == 409
+  })
+}
+
+test "a bin that blended dry grain with wet is settled as it's emptied" {
+  with_server(() => {
+    _ = add_bin("north")
+    _ = deliver("north", "1000", "10")
+    _ = deliver("north", "1000", "20")
+    expect withdraw("north", "1930.1").text_at("error") == "not_enough_dry_bushels"
+    expect withdraw("north", "2000").json_at("adjustment") == "-70.0"
+    expect holdings("north") == "0.0 0.0 null"
+  })
+}
+
+test "when two trucks want the same grain while a third delivers, only one gets it" {
+  with_server(() => {
+    fill_north()
+    statuses = simulate(only: [], () => tasks.map_index(3, truck => {
+      if truck == 0 {
+        deliver("north", "1000", "17").status()
+      } else {
+        withdraw("north", "3000").status()
+      }
+    }))
+
+    expect statuses[0] == 201 and statuses[1..].sorted() == [201, 409]
+    expect holdings("north") == "2000.0 1944.0 17.00"
+  })
+}
+
+test "whatever fails, a load that's sent again under its key is recorded once" {
+  (path, body, expected) = each(
+    ("/bins/north/withdrawals", `{"wet_bushels":500}`, "3500.0 3402.0 17.00"),
+    ("/bins/north/deliveries", `{"wet_bushels":500,"moisture":17}`, "4500.0 4374.0 17.00"),
+  )
+
+  with_server(() => {
+    fill_north()
+    scale = anonymous().with_header("idempotency-key", "ticket-3")
+    _ = simulate(() => scale.post(path, body))
+    expect scale.post(path, body).int_at("entry") == 3
+    expect holdings("north") == expected
   })
 }

@@ -74,5 +74,20 @@ pub State is saved_state.Stored {
     )
 
     tx.guard_rule("a bin's wet bushels are the sum of its entries", wet_adds_up)
+
+    at_the_blend = entries.all_changes(before.entries, (_, _, new_entry) => {
+      entry = new_entry else return true
+      entry.kind is :delivery
+        or before.bins.get(entry.bin)?.stock.moisture() == some(entry.load.moisture)
+    })
+
+    tx.guard_rule("a withdrawal is at its bin's blended moisture", at_the_blend)
+
+    shrunk_by_terms = entries.all_changes(before.entries, (_, _, new_entry) => {
+      Entry { terms, load, .. } = new_entry else return true
+      terms == before.terms and terms.shrink(load.wet, load.moisture) == some(load.shrink)
+    })
+
+    tx.guard_rule("a load is shrunk by the terms in force", shrunk_by_terms)
   }
 }

@@ -62,3 +62,28 @@ test "a bin's bushels are the sum of its entries" {
   expect broken_by(state => state.bins.put("north", Bin { stock: Stock.empty() }))
     .contains("dry bushels")
 }
+
+test "a withdrawal is at its bin's blended moisture" {
+  moisture: shrink.Moisture = each(16.00, 18.00, 20.00)
+  broken = broken_by(state => {
+    var bin = state.bins.get("north") else panic("north exists")
+    load = Movement { ..bin.stock.withdraw(state.terms, 100.0), moisture }
+    state.entries.insert(3, Entry {
+      bin: "north",
+      at: no_time,
+      kind: :withdrawal,
+      terms: state.terms,
+      load,
+    })
+
+    state.bins.put("north", bin)
+  })
+
+  expect if moisture == 18.00 { broken == "" } else { broken.contains("blended moisture") }
+}
+
+test "a load is shrunk by the terms in force" {
+  expect broken_by_delivery(entry => { entry.load.shrink = 0 }).contains("terms in force")
+  expect broken_by_delivery(entry => { entry.terms.shrink_factor = 1.4001 })
+    .contains("terms in force")
+}
