@@ -20,3 +20,4 @@
 
 ## Other rules
 - A withdrawal takes a share of every delivery, so each is "still counted" until the bin is empty.
+- New terms apply to later loads only, both in and out. Nothing that's already booked is worked out again.

@@ -11,10 +11,12 @@ import server/saved_state
 import ./bins
 import ./loads
 import ./state { database }
+import ./terms
 
 fn add_routes(edit router: http.Router<()>) {
   bins.add_routes(edit router)
   loads.add_routes(edit router)
+  terms.add_routes(edit router)
   router.health("/healthz", () => true)
 }
 

@@ -149,3 +149,37 @@ test "whatever fails, a load that's sent again under its key is recorded once" {
     expect holdings("north") == expected
   })
 }
+
+test "new terms are kept, and apply only to later loads" {
+  with_server(() => {
+    expect anonymous().get("/terms").body == `{"standard_moisture":15.00,"shrink_factor":1.4000}`
+    fill_north()
+    expect anonymous().put("/terms", `{"standard_moisture":14,"shrink_factor":1.25}`).status()
+      == 200
+    kill()
+    start([])
+    expect holdings("north") == "4000.0 3888.0 17.00"
+    expect deliver("north", "1000", "17").json_at("dry_bushels") == "962.5"
+    expect withdraw("north", "2000").json_at("dry_bushels") == "1925.0"
+  })
+}
+
+test "terms have to be whole and in range" {
+  with_server(() => {
+    body = each(
+      `{"standard_moisture":14}`,
+      `{"standard_moisture":14,"shrink_factor":-1}`,
+      `{"standard_moisture":101,"shrink_factor":1}`,
+    )
+
+    expect anonymous().put("/terms", body).status() == 400
+  })
+}
+
+test "a withdrawal is refused while mistyped terms would shrink it past nothing" {
+  with_server(() => {
+    fill_north()
+    _ = anonymous().put("/terms", `{"standard_moisture":1.5,"shrink_factor":14}`)
+    expect withdraw("north", each("1", "4000")).text_at("error") == "too_wet"
+  })
+}
