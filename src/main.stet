@@ -10,6 +10,7 @@ import server/http
 import server/saved_state
 import ./bins
 import ./loads
+import ./screen
 import ./state { database }
 import ./terms
 
@@ -17,6 +18,7 @@ fn add_routes(edit router: http.Router<()>) {
   bins.add_routes(edit router)
   loads.add_routes(edit router)
   terms.add_routes(edit router)
+  screen.add_routes(edit router)
   router.health("/healthz", () => true)
 }
 

@@ -183,3 +183,33 @@ test "a withdrawal is refused while mistyped terms would shrink it past nothing"
     expect withdraw("north", each("1", "4000")).text_at("error") == "too_wet"
   })
 }
+
+test "an open screen is sent the bins at once, and again after each change to them" {
+  with_server(() => {
+    live = anonymous().stream("/live")
+    expect live.next(1s).int_at("bins.size") == 0
+    _ = add_bin("north")
+    expect live.next(1s).json_at("bins.0.moisture") == "null"
+    _ = deliver("north", "1000", "20")
+    expect live.next(1s).json_at("bins.0.dry_bushels") == "930.0"
+    _ = withdraw("north", "100")
+    expect live.next(1s).body == anonymous().get("/bins").body
+
+    expect withdraw("north", "5000").status() == 409
+    expect live.read_for(20s).is_empty()
+  })
+}
+
+test "after loads that come together, every screen ends on the true figures" {
+  with_server(() => {
+    fill_north()
+    screens = [anonymous().stream("/live"), anonymous().stream("/live")]
+    _ = simulate(only: [], () => tasks.map_index(4, truck => {
+      if truck % 2 == 0 { deliver("north", "900", "2{truck}") } else { withdraw("north", "900") }
+    }))
+
+    for live in screens {
+      expect live.read_for(2s).last()?.body == some(anonymous().get("/bins").body)
+    }
+  })
+}
