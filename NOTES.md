@@ -21,3 +21,5 @@
 ## Other rules
 - A withdrawal takes a share of every delivery, so each is "still counted" until the bin is empty.
 - New terms apply to later loads only, both in and out. Nothing that's already booked is worked out again.
+- A load is dated when it's recorded, by the server's clock, and can't be backdated.
+- The ledger of a month that isn't over closes on what the bin holds so far. Every bin is in every month's ledger, even a month from before it was added.

@@ -7,7 +7,7 @@ import server/verbs { Verbs }
 import ./bins { BinView }
 import ./shrink { Amount, Bushels, Load, Moisture }
 import ./state { database, Bin, Entry, Kind, State }
-import ./stock { Refusal }
+import ./stock { Movement, Refusal }
 
 pub fn add_routes(edit router: http.Router<()>) {
   router.write("POST /bins/:name/deliveries", deliver)
@@ -23,13 +23,7 @@ fn deliver(_: Anyone<NoLimit>, request: Request, name: Str, delivery: Delivery) 
       fail error_for(refusal)
     }
 
-    record(edit state, bin, Entry {
-      bin: name,
-      at: tx.now,
-      kind: :delivery,
-      terms: state.terms,
-      load,
-    })
+    record(edit state, name, bin, :delivery, load, tx.now)
   })
 }
 
@@ -43,8 +37,7 @@ fn withdraw(_: Anyone<NoLimit>, request: Request, name: Str, withdrawal: Withdra
       fail error_for(refusal)
     }
 
-    entry = Entry { bin: name, at: tx.now, kind: :withdrawal, terms: state.terms, load }
-    record(edit state, bin, entry)
+    record(edit state, name, bin, :withdrawal, load, tx.now)
   })
 }
 
@@ -61,21 +54,30 @@ data Ticket is Json {
   bin: BinView,
 }
 
-// Saves an entry along with the bin as it left it, and returns its ticket.
-fn record(edit state: State, bin: Bin, entry: Entry) -> Response {
+// Saves a load's entry along with the bin as it left it, and returns its ticket.
+fn record(
+  edit state: State,
+  name: Str,
+  bin: Bin,
+  kind: Kind,
+  load: Movement,
+  at: Moment,
+) -> Response {
+  moisture_after = bin.stock.moisture()
+  entry = Entry { bin: name, at, kind, terms: state.terms, load, moisture_after }
   number = state.entries.size() + 1
   state.entries.insert(number, entry)
-  state.bins.put(entry.bin, bin)
+  state.bins.put(name, bin)
   ticket = Ticket {
     entry: number,
-    at: entry.at,
-    kind: entry.kind,
-    wet_bushels: entry.load.wet,
-    moisture: entry.load.moisture,
-    shrink_bushels: entry.load.shrink,
-    adjustment: entry.load.adjustment(),
-    dry_bushels: entry.load.dry,
-    bin: bins.view(entry.bin, bin),
+    at,
+    kind,
+    wet_bushels: load.wet,
+    moisture: load.moisture,
+    shrink_bushels: load.shrink,
+    adjustment: load.adjustment(),
+    dry_bushels: load.dry,
+    bin: bins.view(name, bin),
   }
 
   Created(ticket).respond()

@@ -4,11 +4,14 @@
 import cores
 import settings
 import system
+import tzdata
+import zone { Zone }
 import server/auth
 import server/config
 import server/http
 import server/saved_state
 import ./bins
+import ./ledgers
 import ./loads
 import ./screen
 import ./state { database }
@@ -18,20 +21,25 @@ fn add_routes(edit router: http.Router<()>) {
   bins.add_routes(edit router)
   loads.add_routes(edit router)
   terms.add_routes(edit router)
+  ledgers.add_routes(edit router)
   screen.add_routes(edit router)
   router.health("/healthz", () => true)
 }
 
-// HOSTS lists the names that the server answers to, and DATA is the folder for its data.
+// HOSTS lists the names that the server answers to, DATA is the folder for its data, and
+// TIME_ZONE says when the elevator's months begin.
 fn main() {
   system.private_file_modes()  // so that this machine's other users can't read what it saves
   host = settings.host("HOST") else "127.0.0.1"
   port = settings.port("PORT") else 8080
+  named_zone =
+    settings.parsed("TIME_ZONE", name => tzdata.load(name), "a time zone, such as America/Chicago")
   http_config = http.Config { max_body: 65_536 }
 
   // Check the settings first, since opening the data may upgrade it, and that can't be undone.
   http_config.validate(host)
-  with saved_state.Store = database.open() {
+  with saved_state.Store = database.open(),
+      settings.Given = settings.give(named_zone else Zone.new_utc()) {
     cores.each(config.core_count(port), _ => {
       http.serve(
         host,

@@ -1,7 +1,9 @@
 // These tests run the real server on a simulated network, disk and clock.
+import csv
 import json
 import tasks
-import server/scenarios { Reply, anonymous, kill, power_loss, start }
+import time
+import server/scenarios { Reply, anonymous, checkpoint, kill, move_clock, power_loss, start }
 
 with scenarios
 
@@ -211,5 +213,91 @@ test "after loads that come together, every screen ends on the true figures" {
     for live in screens {
       expect live.read_for(2s).last()?.body == some(anonymous().get("/bins").body)
     }
+  })
+}
+
+fn set_clock(to: Str) {
+  wanted = time.parse(to) else panic("that's a time")
+  move_clock(wanted - Moment.from_ms(checkpoint().at))
+}
+
+// The rows of a downloaded sheet below its header, without any quotes.
+fn ledger(path: Str) -> List<Text> {
+  sheet = anonymous().get(path)
+  expect sheet.status() == 200
+  csv.rows(sheet.body, ',')[1..].map(cells => cells.join(","))
+}
+
+test "a month's ledger opens where the last one closed, and has only its own entries" {
+  with_server(() => {
+    fill_north()
+    _ = add_bin("north2")
+    set_clock("2027-04-10T12:00:00Z")
+    _ = withdraw("north", "500")
+    _ = deliver("north2", "100", "14")
+    _ = deliver("north", "500", "13")
+    set_clock("2027-05-02T12:00:00Z")
+    _ = withdraw("north", "4000")
+
+    north: List<Text> = [
+      "north,opening,2027-04-01 00:00:00,,,,,,,,,4000.0,3888.0,17.00",
+      "north,withdrawal,2027-04-10 12:00:00,3,17.00,15.00,1.4000,-500.0,-14.0,0.0,-486.0,3500.0,3402.0,17.00",
+      "north,delivery,2027-04-10 12:00:00,5,13.00,15.00,1.4000,500.0,0.0,0.0,500.0,4000.0,3902.0,16.50",
+      "north,closing,2027-04-30 23:59:59,,,,,,,,,4000.0,3902.0,16.50",
+    ]
+
+    expect ledger("/bins/north/ledgers/2027-04") == north
+    expect ledger("/ledgers/2027-04") == north + ledger("/bins/north2/ledgers/2027-04")
+    expect ledger("/bins/north/ledgers/2027-05") == [
+      "north,opening,2027-05-01 00:00:00,,,,,,,,,4000.0,3902.0,16.50",
+      "north,withdrawal,2027-05-02 12:00:00,6,16.50,15.00,1.4000,-4000.0,-84.0,14.0,-3902.0,0.0,0.0,",
+      "north,closing,2027-05-31 23:59:59,,,,,,,,,0.0,0.0,",
+    ]
+  })
+}
+
+test "a ledger is a named CSV download, for a real bin and month" {
+  with_server(() => {
+    fill_north()
+    sheet = anonymous().get("/bins/north/ledgers/2027-03")
+    expect sheet.header("content-type") == "text/csv; charset=utf-8"
+    expect sheet.header("content-disposition").contains("ledger-north-2027-03.csv")
+    expect sheet.body.starts_with("\u{feff}")
+    expect sheet.body.lines()[0]
+      == "bin,kind,time,entry,moisture,standard_moisture,shrink_factor,"
+        + "wet_bushels,shrink_bushels,adjustment,dry_bushels,bin_wet_bushels,bin_dry_bushels,bin_moisture"
+
+    expect ledger("/ledgers/0000-01")[1].ends_with(",0.0,0.0,")
+    expect ledger("/ledgers/9999-11")[0].ends_with(",4000.0,3888.0,17.00")
+    for path in ["/bins/nowhere/ledgers/2027-03", "/ledgers/2027-13", "/ledgers/9999-12"] {
+      expect anonymous().get(path).status() == 404
+    }
+  })
+}
+
+test "a month ends at the elevator's own midnight" {
+  scenarios.run(main, settings: ["TIME_ZONE=America/Chicago"], () => {
+    _ = add_bin("north")
+    set_clock("2027-04-01T04:59:59Z")
+    _ = deliver("north", "100", "15")
+    set_clock("2027-04-01T05:00:00Z")
+    _ = deliver("north", "200", "15")
+    march = ledger("/ledgers/2027-03")
+    april = ledger("/ledgers/2027-04")
+    expect march.size == 3 and march[1].starts_with("north,delivery,2027-03-31 23:59:59,1,")
+    expect april.size == 3 and april[1].starts_with("north,delivery,2027-04-01 00:00:00,2,")
+  })
+}
+
+test "the months still add up after the clock was set back" {
+  with_server(() => {
+    _ = add_bin("north")
+    set_clock("2027-04-01T00:30:00Z")
+    _ = deliver("north", "100", "15")
+    set_clock("2027-03-31T23:30:00Z")
+    _ = deliver("north", "200", "15")
+    april = ledger("/ledgers/2027-04")
+    expect ledger("/ledgers/2027-03")[2].ends_with(",200.0,200.0,15.00")
+    expect april[0].ends_with(",200.0,200.0,15.00") and april[2].ends_with(",300.0,300.0,15.00")
   })
 }

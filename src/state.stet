@@ -1,7 +1,7 @@
 // The stored data, and the rules that every change to it has to pass.
 import server/saved_state { Tx }
 import server/store
-import ./shrink { usual_terms, Bushels, Terms }
+import ./shrink { usual_terms, Bushels, Moisture, Terms }
 import ./stock { Movement, Stock }
 
 const name_characters = ascii_set_where(c => c is 'a'..='z' | 'A'..='Z' | '0'..='9' | '-' | '_')
@@ -16,7 +16,14 @@ pub data Bin { stock: Stock }
 pub type Kind = delivery | withdrawal
 
 // One line of the ledger, with the terms that it was worked out by.
-pub data Entry { bin: Text, at: Moment, kind: Kind, terms: Terms, load: Movement }
+pub data Entry {
+  bin: Text,
+  at: Moment,
+  kind: Kind,
+  terms: Terms,
+  load: Movement,
+  moisture_after: Moisture?,  // the bin's blend, or none if this emptied it
+}
 
 // Gives an amount the sign with which this entry changes its bin.
 pub fn Entry.signed(self, amount: Bushels) -> Bushels {
@@ -28,7 +35,8 @@ pub fn Entry.signed(self, amount: Bushels) -> Bushels {
 
 pub type State {
   pub bins: store.Table<Text, Bin, store.InMemory, BinIndexes> = store.Table(),  // by name
-  pub entries: store.Table<Int, Entry> = store.Table(),  // by number, from 1
+  // by number, from 1
+  pub entries: store.Table<Int, Entry, store.InMemory, EntryIndexes> = store.Table(),
   pub terms: Terms = usual_terms,
 }
 
@@ -41,6 +49,12 @@ pub data BinIndexes { pub lower_name: store.Index<Text> }
 
 BinIndexes is store.Indexes<Text, Bin> {
   fn add_keys(edit self, name: Text, _bin: Bin) { @lower_name.add_unique(name.lower_ascii()) }
+}
+
+pub data EntryIndexes { pub bin_and_time: store.Index<(Text, Moment)> }
+
+EntryIndexes is store.Indexes<Int, Entry> {
+  fn add_keys(edit self, _number: Int, entry: Entry) { @bin_and_time.add((entry.bin, entry.at)) }
 }
 
 pub State is saved_state.Stored {

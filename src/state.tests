@@ -3,18 +3,16 @@
 
 const no_time = Moment.epoch()
 
+fn north_entry(kind: Kind, load: Movement) -> Entry {
+  Entry { bin: "north", at: no_time, kind, terms: usual_terms, load, moisture_after: none }
+}
+
 // Two bins, of which north has had 1,000 bushels at 16% and 1,000 at 20%.
 fn filled() -> State {
   var state = State {}, stock = Stock.empty()
   for number, moisture in [shrink.Moisture(16), shrink.Moisture(20)] {
     load = stock.deliver(state.terms, 1000.0, moisture)
-    state.entries.insert(number + 1, Entry {
-      bin: "north",
-      at: no_time,
-      kind: :delivery,
-      terms: state.terms,
-      load,
-    })
+    state.entries.insert(number + 1, north_entry(:delivery, load))
   }
 
   state.bins.insert("north", Bin { stock })
@@ -36,7 +34,7 @@ fn broken_by_delivery(tamper: fn(edit Entry)) -> Text {
   broken_by(state => {
     var bin = state.bins.get("north") else panic("north exists")
     load = bin.stock.deliver(state.terms, 100.0, 18.00)
-    var entry = Entry { bin: "north", at: no_time, kind: :delivery, terms: state.terms, load }
+    var entry = north_entry(:delivery, load)
     tamper(edit entry)
     state.entries.insert(3, entry)
     state.bins.put("north", bin)
@@ -68,13 +66,7 @@ test "a withdrawal is at its bin's blended moisture" {
   broken = broken_by(state => {
     var bin = state.bins.get("north") else panic("north exists")
     load = Movement { ..bin.stock.withdraw(state.terms, 100.0), moisture }
-    state.entries.insert(3, Entry {
-      bin: "north",
-      at: no_time,
-      kind: :withdrawal,
-      terms: state.terms,
-      load,
-    })
+    state.entries.insert(3, north_entry(:withdrawal, load))
 
     state.bins.put("north", bin)
   })
