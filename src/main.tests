@@ -301,3 +301,12 @@ test "the months still add up after the clock was set back" {
     expect april[0].ends_with(",200.0,200.0,15.00") and april[2].ends_with(",300.0,300.0,15.00")
   })
 }
+
+test "the manager's page and its script are served" {
+  with_server(() => {
+    expect anonymous().get("/").body.contains(`<script src="/screen.js">`)
+    script = anonymous().get("/screen.js")
+    expect script.header("content-type").starts_with("text/javascript")
+    expect script.body.contains(`EventSource("/live")`)
+  })
+}

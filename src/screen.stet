@@ -1,14 +1,23 @@
 // The manager's live view of every bin.
 import json
+import markup
 import sse
 import server/http { Anyone, Request }
+import server/page
 import server/rules
 import server/updates
 import server/verbs { Verbs }
 import ./bins
 import ./state { database, State }
 
-pub fn add_routes(edit router: http.Router<()>) { router.stream("GET /live", watch) }
+const screen: Html = embed "screen.html"
+const script: Literal = embed "screen.js"
+
+pub fn add_routes(edit router: http.Router<()>) {
+  router.read("GET /", (_: Anyone) => page.html(200, copy screen))
+  router.read("GET /screen.js", (_: Anyone) => http.asset("text/javascript; charset=utf-8", script))
+  router.stream("GET /live", watch)
+}
 
 // Each event has all of the bins, so a screen that reconnects needn't catch up on what it missed.
 fn watch(_: Anyone, edit out: http.Stream, request: Request) {
