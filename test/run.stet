@@ -1,0 +1,96 @@
+// Runs the built server at its largest sizes, with real sockets and files: every bin that it
+// allows, the biggest load, and a busy month from several scales at once. Then it kills the server,
+// and checks that the ledger it reads back adds up to what each bin shows.
+import csv
+import exec
+import json { Json }
+import settings
+import tasks
+import time
+import web
+
+type Bushels = Decimal(1)
+
+data NewBin is Json { name: Text }
+data Delivery is Json { wet_bushels: Bushels, moisture: Int }
+data Withdrawal is Json { wet_bushels: Bushels }
+data Ticket is Json { at: Moment }
+data Bin is Json { name: Text, dry_bushels: Bushels }
+data Bins is Json { bins: List<Bin> }
+data Line is csv.Csv { bin: Text, kind: Text, dry_bushels: Bushels?, bin_dry_bushels: Bushels }
+
+const max_bins = 1_000
+const scales = 16
+const trucks_per_scale = 500
+
+// Starts the server, and waits until it says that it's ready.
+fn start() -> exec.Child {
+  program = settings.program("PROGRAM") else panic("PROGRAM isn't set")
+  options = exec.Start { output: :pipe, error: :inherit, overrides: exec.any_environment() }
+  :started(server) = exec.start(program, options) else panic("the server didn't start")
+  if Exec.stream(server, :output)?.next() is none { panic("the server didn't start") }
+  server
+}
+
+fn add_bin(api: web.Client, name: Str) {
+  _ = api.post_json<Bin>("/bins", json.encode(NewBin { name }))
+}
+
+fn deliver(api: web.Client, bin: Str, wet_bushels: Bushels, moisture: Int) -> Ticket {
+  api.post_json<Ticket>("/bins/{bin}/deliveries", json.encode(Delivery { wet_bushels, moisture }))
+}
+
+fn run_scale(api: web.Client) {
+  for truck in 0..trucks_per_scale {
+    _ = deliver(api, "bin-0", 950.5, 13 + truck % 12)
+    _ = api.post_json<Ticket>("/bins/bin-0/withdrawals", json.encode(Withdrawal {
+      wet_bushels: 600.3,
+    }))
+  }
+}
+
+fn month_of(ticket: Ticket) -> time.YearMonth {
+  date = time.date(ticket.at)
+  time.YearMonth { year: date.year, month: date.month }
+}
+
+fn check_ledgers(api: web.Client, months: [time.YearMonth], entries: Int) {
+  var sums = Map<Text, Bushels>(), found = 0
+  for month in months {
+    sheet = api.get("/ledgers/{month}").body.utf8() else panic("the ledger isn't text")
+    for line in csv.decode<Line>(sheet, ',') {
+      edit sum = sums.get_or_insert(line.bin, 0)
+      if line.dry_bushels is some(dry) {
+        sum += dry
+        found += 1
+      }
+
+      if line.bin_dry_bushels != sum { panic("a balance isn't the sum of the entries above it") }
+    }
+  }
+
+  if found != entries { panic("an entry is lost or repeated") }
+  bins = api.get_json<Bins>("/bins").bins
+  if bins.size != max_bins { panic("a bin is lost") }
+  if bins.any(bin => sums.get(bin.name) != some(bin.dry_bushels)) {
+    panic("a bin doesn't match its ledger")
+  }
+}
+
+fn main() {
+  url = settings.url("URL") else panic("URL isn't set")
+  api = web.Client { site: web.site(url) }
+  var server = start()
+  for number in 0..max_bins { add_bin(api, "bin-{number}") }
+  extra = web.Request { method: "POST", body: :json(json.encode(NewBin { name: "extra" })) }
+  if api.send("/bins", extra).status() != some(409) { panic("there's no limit on bins") }
+
+  first = deliver(api, "bin-1", 100_000_000, 86)
+  _ = tasks.map_index(scales, _ => run_scale(api))
+  last = deliver(api, "bin-2", 0.1, 0)
+
+  _ = exec.stop(server, :kill, 0s)
+  server = start()
+  check_ledgers(api, month_of(first).through(month_of(last)), 2 + 2 * scales * trucks_per_scale)
+  if exec.stop(server, :term, 10s) is not :exited(0) { panic("the server didn't stop cleanly") }
+}
