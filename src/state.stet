@@ -62,10 +62,14 @@ pub State is saved_state.Stored {
     State { bins, entries, terms: _ } = after
 
     bins_stay = bins.all_changes(before.bins, (_, _, new_bin) => new_bin is not none)
-    tx.guard_rule("a bin is never removed", bins_stay)
+    kept_bins_stay = tx.keeps_rule("a bin is never removed", bins_stay)
+    proved require kept_bins_stay
 
     entries_stay = entries.all_old_rows(before.entries, _ => false)
-    tx.guard_rule("an entry is never edited or removed", entries_stay)
+    kept_entries_stay = tx.keeps_rule("an entry is never edited or removed", entries_stay)
+
+    // **A fixed record.** A load that was recorded stays as it was.
+    proved require kept_entries_stay
 
     dry_adds_up = entries.totals_match(
       before.entries,
@@ -76,7 +80,10 @@ pub State is saved_state.Stored {
       total: bin => bin.stock.dry.units,
     )
 
-    tx.guard_rule("a bin's dry bushels are the sum of its entries", dry_adds_up)
+    kept_dry_adds_up = tx.keeps_rule("a bin's dry bushels are the sum of its entries", dry_adds_up)
+
+    // **The books balance.** Dry bushels are the deliveries' minus the withdrawals'.
+    proved require kept_dry_adds_up
 
     wet_adds_up = entries.totals_match(
       before.entries,
@@ -87,7 +94,8 @@ pub State is saved_state.Stored {
       total: bin => bin.stock.wet.units,
     )
 
-    tx.guard_rule("a bin's wet bushels are the sum of its entries", wet_adds_up)
+    kept_wet_adds_up = tx.keeps_rule("a bin's wet bushels are the sum of its entries", wet_adds_up)
+    proved require kept_wet_adds_up
 
     at_the_blend = entries.all_changes(before.entries, (_, _, new_entry) => {
       entry = new_entry else return true
@@ -95,13 +103,15 @@ pub State is saved_state.Stored {
         or before.bins.get(entry.bin)?.stock.moisture() == some(entry.load.moisture)
     })
 
-    tx.guard_rule("a withdrawal is at its bin's blended moisture", at_the_blend)
+    kept_at_the_blend = tx.keeps_rule("a withdrawal is at its bin's blended moisture", at_the_blend)
+    proved require kept_at_the_blend
 
     shrunk_by_terms = entries.all_changes(before.entries, (_, _, new_entry) => {
       Entry { terms, load, .. } = new_entry else return true
       terms == before.terms and terms.shrink(load.wet, load.moisture) == some(load.shrink)
     })
 
-    tx.guard_rule("a load is shrunk by the terms in force", shrunk_by_terms)
+    kept_shrunk_by_terms = tx.keeps_rule("a load is shrunk by the terms in force", shrunk_by_terms)
+    proved require kept_shrunk_by_terms
   }
 }

@@ -25,9 +25,17 @@ pub type Refusal = too_wet | bin_full | not_enough_wet | not_enough_dry
 pub fn Stock.empty() -> Stock { Stock {} }
 
 // The blended moisture, or none if the bin is empty.
-pub fn Stock.moisture(self) -> Moisture? { @blend.map(blend => blend.moisture()) }
+pub fn Stock.moisture(self) -> Moisture? {
+  claim (result is none) == (@wet == 0)
+  claim if result is some(moisture) and @blend is some(blend) {
+    moisture == blend.moisture() and blend.lowest <= moisture <= blend.highest
+  }
+
+  @blend.map(blend => blend.moisture())
+}
 
 pub fn Stock.deliver(edit self, terms: Terms, wet: Load, moisture: Moisture) -> Movement {
+  claim never panics
   claim fails == (is_too_wet(terms, moisture) or old @wet + wet > max_bushels)
   claim if fails { identical(self, old self) }
 
@@ -62,6 +70,8 @@ pub fn Stock.deliver(edit self, terms: Terms, wet: Load, moisture: Moisture) -> 
 }
 
 pub fn Stock.withdraw(edit self, terms: Terms, wet: Load) -> Movement {
+  claim never panics
+
   // **No overdraft.** More than the bin holds is refused, and less is refused only for its charge.
   claim if wet > old @wet { fails }
   claim if wet <= old @wet and (old self).moisture() is some(moisture) {
