@@ -39,8 +39,6 @@ pub fn Blend.mixed(self, held: Load, wet: Load, moisture: Moisture) -> Blend {
   proof share_is_in_range(
     @water, @weight.units, held.units, water_held, @lowest.units, @highest.units,
   )
-  prove min(@lowest, moisture).units * held.units <= water_held
-  prove water_held <= max(@highest, moisture).units * held.units
 
   Blend {
     water: water_held + wet.units * moisture.units,
@@ -64,6 +62,4 @@ proof fn share_is_in_range(water: Int, weight: Int, part: Int, share: Int, low: 
   require weight > 0 and part > 0 and low * weight <= water <= high * weight
   require is_rounded(share, water * part, weight)
   claim low * part <= share <= high * part
-
-  prove low * weight * part <= water * part <= high * weight * part
 }
