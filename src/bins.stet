@@ -5,7 +5,7 @@ import server/http { Anyone, Created, NoLimit, Reply, Request, Response }
 import server/rules
 import server/verbs { Verbs }
 import ./shrink { Amount, Moisture }
-import ./state { database, Bin, BinName, State }
+import ./state { database, Bin, BinName }
 import ./stock { Stock }
 
 // The manager's screen shows every bin at once, so there can't be an unlimited number.
@@ -29,7 +29,7 @@ pub data BinView {
 
 pub BinView is Json { writes_null = true }
 
-pub data BinList is Json { bins: List<BinView> }
+data BinList is Json { bins: List<BinView> }
 
 pub fn view(name: Str, bin: Bin) -> BinView {
   BinView {
@@ -42,11 +42,11 @@ pub fn view(name: Str, bin: Bin) -> BinView {
   }
 }
 
-pub fn view_all(state: State) -> BinList {
-  BinList { bins: state.bins.all().to_list().map(((name, bin)) => view(name, bin)) }
+fn list(_: Anyone, request: Request) -> BinList {
+  database.read(request, state => BinList {
+    bins: state.bins.all().to_list().map(((name, bin)) => view(name, bin)),
+  })
 }
-
-fn list(_: Anyone, request: Request) -> BinList { database.read(request, state => view_all(state)) }
 
 fn show(_: Anyone, request: Request, name: Str) -> BinView {
   view(name, error.found(database.read(request, state => state.bins.get(name))))

@@ -3,7 +3,9 @@ import csv
 import json
 import tasks
 import time
-import server/scenarios { Reply, anonymous, checkpoint, kill, move_clock, power_loss, start }
+import server/scenarios {
+  OpenStream, Reply, anonymous, checkpoint, kill, move_clock, power_loss, start,
+}
 
 with scenarios
 
@@ -186,33 +188,54 @@ test "a withdrawal is refused while mistyped terms would shrink it past nothing"
   })
 }
 
-test "an open screen is sent the bins at once, and again after each change to them" {
+// What the manager's page does: it waits for an event, and then reads the bins.
+fn next_view(live: OpenStream) -> Reply {
+  expect live.read_for(1s).size == 1
+  anonymous().get("/bins")
+}
+
+test "an open screen is told at once, and again after each change to the bins" {
   with_server(() => {
     live = anonymous().stream("/live")
-    expect live.next(1s).int_at("bins.size") == 0
+    expect next_view(live).int_at("bins.size") == 0
     _ = add_bin("north")
-    expect live.next(1s).json_at("bins.0.moisture") == "null"
+    expect next_view(live).json_at("bins.0.moisture") == "null"
     _ = deliver("north", "1000", "20")
-    expect live.next(1s).json_at("bins.0.dry_bushels") == "930.0"
+    expect next_view(live).json_at("bins.0.dry_bushels") == "930.0"
     _ = withdraw("north", "100")
-    expect live.next(1s).body == anonymous().get("/bins").body
+    expect next_view(live).json_at("bins.0.dry_bushels") == "837.0"
 
     expect withdraw("north", "5000").status() == 409
     expect live.read_for(20s).is_empty()
   })
 }
 
+// Reads the bins after each event, until the stream is quiet, and returns the last that it read.
+fn follow(live: OpenStream) -> Text {
+  var shown = ""
+  while live.next(3s).end is not :gave_up { shown = anonymous().get("/bins").body }
+  shown
+}
+
 test "after loads that come together, every screen ends on the true figures" {
   with_server(() => {
     fill_north()
     screens = [anonymous().stream("/live"), anonymous().stream("/live")]
-    _ = simulate(only: [], () => tasks.map_index(4, truck => {
-      if truck % 2 == 0 { deliver("north", "900", "2{truck}") } else { withdraw("north", "900") }
-    }))
+    (shown, _) = simulate(
+      only: [],
+      () => tasks.all(
+        () => tasks.map_index(2, i => follow(screens[i])),
+        () => tasks.map_index(4, truck => {
+          if truck % 2 == 0 {
+            deliver("north", "900", "2{truck}")
+          } else {
+            withdraw("north", "900")
+          }
+        }),
+      ),
+    )
 
-    for live in screens {
-      expect live.read_for(2s).last()?.body == some(anonymous().get("/bins").body)
-    }
+    for figures in shown { expect figures == anonymous().get("/bins").body }
   })
 }
 

@@ -1,4 +1,4 @@
-// Keeps the table in screen.html up to date from /live.
+// Keeps the table in screen.html up to date, by reading the bins whenever /live says they changed.
 const bushels = new Intl.NumberFormat("en-US", { minimumFractionDigits: 1 });
 const byName = new Intl.Collator("en-US", { numeric: true });
 
@@ -16,20 +16,38 @@ function showStatus(isLive) {
     isLive ? "Live" : "Reconnecting. These figures may be out of date.";
 }
 
+async function readBins() {
+  const response = await fetch("/bins", { cache: "no-store", signal: AbortSignal.timeout(10000) });
+  if (!response.ok) throw new Error(`GET /bins answered ${response.status}`);
+  return (await response.json()).bins.sort((a, b) => byName.compare(a.name, b.name));
+}
+
 function connect() {
   const events = new EventSource("/live");
-  events.addEventListener("bins", event => {
-    const bins = JSON.parse(event.data).bins.sort((a, b) => byName.compare(a.name, b.name));
-    document.getElementById("bins").replaceChildren(...bins.map(rowFor));
-    showStatus(true);
-  });
+  const isClosed = () => events.readyState === EventSource.CLOSED;
+  let hasRetried = false;
 
   // A browser stops retrying after an error status, so this retries by itself.
-  events.onerror = () => {
+  function retry() {
+    if (hasRetried) return;
+    hasRetried = true;
     events.close();
     showStatus(false);
     setTimeout(connect, 2000);
-  };
+  }
+
+  async function refresh() {
+    if (isClosed()) return;
+    const bins = await readBins();
+    if (isClosed()) return;
+    document.getElementById("bins").replaceChildren(...bins.map(rowFor));
+    showStatus(true);
+  }
+
+  // Reads take turns, so that a slow answer can't replace a newer one.
+  let reading = Promise.resolve();
+  events.addEventListener("changed", () => { reading = reading.then(refresh).catch(retry); });
+  events.onerror = retry;
 }
 
 document.getElementById("ledger").onsubmit = event => {

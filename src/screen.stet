@@ -1,13 +1,9 @@
 // The manager's live view of every bin.
-import json
 import markup
-import sse
 import server/http { Anyone, Request }
 import server/page
-import server/rules
 import server/updates
 import server/verbs { Verbs }
-import ./bins
 import ./state { database, State }
 
 const screen: Html = embed "screen.html"
@@ -19,25 +15,10 @@ pub fn add_routes(edit router: http.Router<()>) {
   router.stream("GET /live", watch)
 }
 
-// Each event has all of the bins, so a screen that reconnects needn't catch up on what it missed.
+// The screen reads GET /bins again at each event. The first comes at once, so a screen that
+// reconnects catches up by itself.
 fn watch(_: Anyone, edit out: http.Stream, request: Request) {
-  nothing_sent: Int? = none
-  updates.stream(
-    request,
-    rules.no_caller(),
-    updates.Options {},
-    edit out,
-    nothing_sent,
-    () => (database.state(), database.members()),
-    (state, sent, events) => {
-      if sent != some(revision(state)) {
-        sent = revision(state)
-        events.push(sse.Event { name: "bins", data: json.encode(bins.view_all(state)) })
-      }
-
-      :wait
-    },
-  )
+  updates.notify_on_change(request, "", edit out, () => some(revision(database.state())))
 }
 
 // This rises with each change to the bins, since no row is ever removed and a bin's stock changes
