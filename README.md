@@ -1,3 +1,52 @@
 # Grain Bin Shrink Ledger
 
-An HTTP service that tracks the grain in a country elevator's bins, as SPEC.md describes.
+An HTTP service that tracks the grain in a country elevator's bins. It shrinks each delivery for moisture above standard, charges each withdrawal at its bin's blended moisture, keeps the manager's screen live, and gives each month's ledger as a spreadsheet. NOTES.md has its rules and the open questions.
+
+Nobody signs in, so anyone who can reach it can read and change its data. Keep it on a private network.
+
+## Running it
+
+    stet build
+    TIME_ZONE=America/Chicago tmp/main
+
+`TIME_ZONE` says when a month ends, and is UTC if it isn't set. `HOST` and `PORT` default to 127.0.0.1 and 8080, `DATA` is the data's folder (data/), and `HOSTS` lists any domain names that the server is called by.
+
+The manager's screen is at http://127.0.0.1:8080/. Add a bin, weigh in two trucks, load one out, and download the month:
+
+    curl 127.0.0.1:8080/bins --json '{"name": "north"}'
+    curl 127.0.0.1:8080/bins/north/deliveries --json '{"wet_bushels": 3000, "moisture": 16}'
+    curl 127.0.0.1:8080/bins/north/deliveries --json '{"wet_bushels": 1000, "moisture": 20}'
+    curl 127.0.0.1:8080/bins/north/withdrawals --json '{"wet_bushels": 500}'
+    curl -OJ 127.0.0.1:8080/ledgers/$(date +%Y-%m)
+
+The bin blends to 17.00%, which is two points above standard. At 1.4% a point, the 500 bushels that go out are charged as 486.0 dry, which leaves 3,402.0.
+
+| Route | What it does |
+|-|-|
+| `POST /bins` | Adds a bin, up to 1,000. Its `name` is up to 40 letters, digits, `-` or `_` |
+| `GET /bins`, `GET /bins/:name` | Wet and dry bushels, and the blended, lowest and highest moisture |
+| `POST /bins/:name/deliveries` | Records `wet_bushels` at `moisture`, and returns the ticket |
+| `POST /bins/:name/withdrawals` | Records `wet_bushels` going out, as weighed, and returns the ticket |
+| `GET /live` | Server-sent `changed` events: one at once, and more as bins change. Read `GET /bins` at each |
+| `GET /ledgers/2027-01`, `GET /bins/:name/ledgers/2027-01` | A month as CSV, with opening and closing balances. Withdrawals are negative |
+| `GET /terms`, `PUT /terms` | The `standard_moisture`, and the `shrink_factor` in percent for each point above it |
+| `GET /healthz` | Whether the server is up |
+
+Bushels have one decimal place, moisture two and the factor four, and finer numbers are refused. Results are rounded to the nearest, with a half going up. Send a load with an `Idempotency-Key` header, such as its scale ticket's number, and a retry within a day won't record it twice.
+
+A load is refused with 409 `not_enough_grain`, `not_enough_dry_bushels` or `bin_full` (past 100 million bushels), or with 422 `too_wet` if it would shrink by more than its size.
+
+## What's proved
+- A load at or below standard moisture shrinks by zero. A wetter one shrinks by the factor for each point above it, to the nearest tenth of a bushel.
+- A withdrawal is charged at its bin's blended moisture, and leaves the blend of what remains as it was. The charge is adjusted only to empty the bin, or to keep it from showing more dry bushels than wet ones (NOTES.md, question 1).
+- A withdrawal of more than the bin holds is refused. Any other is accepted, unless it's too wet, or it leaves some grain and is charged more dry bushels than the bin has.
+- A delivery is weighted into the blend by its wet bushels. The blend lies between the lowest and highest moisture delivered since the bin was last empty.
+- A bin's dry bushels are never negative, and never more than its wet ones.
+- Every route keeps a bin's dry and wet bushels equal to its deliveries' minus its withdrawals', and none edits or removes an entry. This trusts the library that stores the rows.
+
+## What's only tested
+- That the routes record the numbers that were sent, and that tickets, the live figures and the spreadsheets show what's stored, in the right month.
+- That loads survive crashes and power cuts, that a retry is recorded once, and that two trucks can't take the same grain.
+- That over many loads, the blend stays with a model that follows each delivery separately.
+
+The tests check that the manager's page is served, but don't run its script.
