@@ -188,6 +188,25 @@ test "a withdrawal is refused while mistyped terms would shrink it past nothing"
   })
 }
 
+fn refusal(reply: Reply) -> Text { "{reply.status()} {reply.text_at("error")}" }
+
+test "each refusal has its own status and code, and leaves no trace" {
+  with_server(() => {
+    _ = add_bin("north")
+    _ = deliver("north", "50000000", "10")
+    _ = deliver("north", "50000000", "20")
+    expect refusal(deliver("north", "0.1", "15")) == "409 bin_full"
+    expect refusal(deliver("north", "0.1", "86.43")) == "422 too_wet"
+    expect refusal(withdraw("north", "96500000.1")) == "409 not_enough_dry_bushels"
+    expect withdraw("north", "1").int_at("entry") == 3
+
+    _ = anonymous().put("/terms", `{"standard_moisture":1.5,"shrink_factor":14}`)
+    expect refusal(withdraw("north", "1")) == "422 too_wet"
+    expect refusal(withdraw("north", "99999999.1")) == "409 not_enough_grain"
+    expect holdings("north") == "99999999.0 96499999.0 15.00"
+  })
+}
+
 // What the manager's page does: it waits for an event, and then reads the bins.
 fn next_view(live: OpenStream) -> Reply {
   expect live.read_for(1s).size == 1

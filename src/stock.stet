@@ -36,7 +36,16 @@ pub fn Stock.moisture(self) -> Moisture? {
 
 pub fn Stock.deliver(edit self, terms: Terms, wet: Load, moisture: Moisture) -> Movement {
   claim never panics
-  claim fails == (is_too_wet(terms, moisture) or old @wet + wet > max_bushels)
+
+  // **Refused for the true reason,** and accepted if there's none.
+  claim if is_too_wet(terms, moisture) {
+    fails Refusal.too_wet
+  } else if old @wet + wet > max_bushels {
+    fails Refusal.bin_full
+  } else {
+    succeeds
+  }
+
   claim if fails { identical(self, old self) }
 
   // **Credited at its own moisture,** and the bin gains just what the entry says.
@@ -73,11 +82,12 @@ pub fn Stock.withdraw(edit self, terms: Terms, wet: Load) -> Movement {
   claim never panics
 
   // **No overdraft.** More than the bin holds is refused, and less is refused only for its charge.
-  claim if wet > old @wet { fails }
+  claim if wet > old @wet { fails Refusal.not_enough_wet }
   claim if wet <= old @wet and (old self).moisture() is some(moisture) {
     match terms.shrink(wet, moisture) {
-      some(shrink) => fails == (wet < old @wet and wet - shrink > old @dry)
-      none => fails
+      some(shrink) if wet < old @wet and wet - shrink > old @dry => fails Refusal.not_enough_dry
+      some(_) => succeeds
+      none => fails Refusal.too_wet
     }
   }
 
