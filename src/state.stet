@@ -113,5 +113,27 @@ pub State is saved_state.Stored {
 
     kept_shrunk_by_terms = tx.keeps_rule("a load is shrunk by the terms in force", shrunk_by_terms)
     proved require kept_shrunk_by_terms
+
+    less_shrink = entries.all_changes(before.entries, (_, _, new_entry) => {
+      entry = new_entry else return true
+      bin = bins.get(entry.bin) else return false
+      is_booked_less_shrink(entry, bin.stock)
+    })
+
+    kept_less_shrink = tx.keeps_rule("a load is booked at wet minus shrink", less_shrink)
+
+    // **No made-up bushels.** The books balance on dry figures that follow from the scale's.
+    proved require kept_less_shrink
+  }
+}
+
+// Whether an entry's dry bushels are right, given the stock that it `left` in its bin. A withdrawal
+// may be adjusted only as NOTES.md says in question 1. The totals then fix by how much.
+fn is_booked_less_shrink(entry: Entry, left: Stock) -> Bool {
+  Movement { wet, shrink, dry, .. } = entry.load
+  match entry.kind {
+    :delivery => dry == wet - shrink
+    :withdrawal =>
+      dry == wet - shrink or left.wet == 0 or (dry > wet - shrink and left.dry == left.wet)
   }
 }

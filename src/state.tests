@@ -1,5 +1,6 @@
 // Each test breaks a rule in `State.rules` on purpose, so that it's noticed if the rule is
 // weakened.
+import ./shrink { Load, ShrinkFactor }
 
 const no_time = Moment.epoch()
 
@@ -21,8 +22,9 @@ fn filled() -> State {
 }
 
 // Returns the rule that a change to `filled()` breaks, or "" if it's allowed.
-fn broken_by<E>(change: fn(edit State) fails E) -> Text {
-  before = filled()
+fn broken_by<E>(change: fn(edit State) fails E) -> Text { broken_from(filled(), change) }
+
+fn broken_from<E>(before: State, change: fn(edit State) fails E) -> Text {
   var after = copy before, tx = saved_state.fake_tx("", no_time)
   change(edit after)
   saved_state.run_rules(before, after, edit tx)
@@ -78,4 +80,38 @@ test "a load is shrunk by the terms in force" {
   expect broken_by_delivery(entry => { entry.load.shrink = 0 }).contains("terms in force")
   expect broken_by_delivery(entry => { entry.terms.shrink_factor = 1.4001 })
     .contains("terms in force")
+}
+
+// Books a load in north with the shrink of the factor `in_force`, but moves the bin and the entry's
+// dry bushels by the factor that's `used`.
+fn broken_by_factor(kind: Kind, wet: Load, in_force: ShrinkFactor, used: ShrinkFactor) -> Text {
+  var before = filled()
+  before.terms.shrink_factor = in_force
+  broken_from(before, state => {
+    var bin = state.bins.get("north") else panic("north exists")
+    terms = Terms { ..state.terms, shrink_factor: used }
+    moved = match kind {
+      :delivery => bin.stock.deliver(terms, wet, 18.00)
+      :withdrawal => bin.stock.withdraw(terms, wet)
+    }
+
+    lost = state.terms.shrink(wet, 18.00) else panic("18% isn't too wet")
+    entry = north_entry(kind, Movement { ..moved, shrink: lost })
+    state.entries.insert(3, Entry { ..entry, terms: state.terms })
+    state.bins.put("north", bin)
+  })
+}
+
+test "a load is booked at wet minus shrink, even if its bin moves by the same wrong amount" {
+  kind = each(Kind.all)
+  expect broken_by_factor(kind, 100.0, 1.4, 1.4) == ""
+  expect broken_by_factor(kind, 100.0, 1.4, each(1.37, 1.43)).contains("wet minus shrink")
+}
+
+test "a charge is adjusted only to empty the bin, or raised to keep dry bushels within wet ones" {
+  expect broken_by_factor(:withdrawal, 2000.0, 1, 1) == ""  // 1940.0 is lowered to 1916.0.
+  expect broken_by_factor(:withdrawal, 1900.0, 2, 2) == ""  // 1786.0 is raised to 1816.0.
+
+  // This leaves as many dry bushels as wet ones too, but by lowering 1820.2 to 1816.0.
+  expect broken_by_factor(:withdrawal, 1900.0, 1.4, 2).contains("wet minus shrink")
 }
