@@ -1,7 +1,8 @@
 // The stored data, and the rules that every change to it has to pass.
 import server/saved_state { Tx }
 import server/store
-import ./shrink { usual_terms, Bushels, Moisture, Terms }
+import ./blend { Blend }
+import ./shrink { usual_terms, Bushels, Load, Moisture, Terms }
 import ./stock { Movement, Stock }
 
 const name_characters = ascii_set_where(c => c is 'a'..='z' | 'A'..='Z' | '0'..='9' | '-' | '_')
@@ -124,6 +125,47 @@ pub State is saved_state.Stored {
 
     // **No made-up bushels.** The books balance on dry figures that follow from the scale's.
     proved require kept_less_shrink
+
+    blend_follows = entries.all_changes(before.entries, (_, _, new_entry) => {
+      entry = new_entry else return true
+      old_bin = before.bins.get(entry.bin) else return false
+      new_bin = bins.get(entry.bin) else return false
+      is_blended_by(entry, old_bin.stock, new_bin.stock)
+    })
+
+    kept_blend_follows = tx.keeps_rule("a bin's blend follows its entry", blend_follows)
+
+    // **A true blend.** Its average and its extremes come from the loads that were recorded.
+    proved require kept_blend_follows
+
+    notes_the_blend = entries.all_changes(before.entries, (_, _, new_entry) => {
+      entry = new_entry else return true
+      bin = bins.get(entry.bin) else return false
+      entry.moisture_after == bin.stock.moisture()
+    })
+
+    kept_notes_the_blend = tx.keeps_rule("an entry notes the moisture it left", notes_the_blend)
+    proved require kept_notes_the_blend
+
+    // By the totals above, wet bushels only move with an entry. So this covers the rest of a stock.
+    needs_entry = bins.all_changes(before.bins, (_, old_bin, new_bin) => {
+      old_bin?.stock.wet != new_bin?.stock.wet or old_bin?.stock == new_bin?.stock
+    })
+
+    kept_needs_entry = tx.keeps_rule("a bin's stock changes only with an entry", needs_entry)
+    proved require kept_needs_entry
+  }
+}
+
+// Whether this entry alone takes a bin from the wet bushels and blend that it `held` to those that
+// are `left`. So one change can't book two loads in the same bin.
+fn is_blended_by(entry: Entry, held: Stock, left: Stock) -> Bool {
+  Movement { wet, moisture, .. } = entry.load
+  if left.wet != held.wet + entry.signed(wet) { return false }
+  match (entry.kind, held.blend) {
+    (:delivery, none) => left.blend == some(Blend.of(wet, moisture))
+    (:delivery, some(blend)) => left.blend == some(blend.mixed(Load(held.wet), wet, moisture))
+    (:withdrawal, _) => left.wet == 0 or left.blend == held.blend
   }
 }
 

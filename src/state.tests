@@ -1,11 +1,12 @@
 // Each test breaks a rule in `State.rules` on purpose, so that it's noticed if the rule is
 // weakened.
-import ./shrink { Load, ShrinkFactor }
+import ./shrink { ShrinkFactor }
 
 const no_time = Moment.epoch()
 
-fn north_entry(kind: Kind, load: Movement) -> Entry {
-  Entry { bin: "north", at: no_time, kind, terms: usual_terms, load, moisture_after: none }
+fn north_entry(kind: Kind, load: Movement, left: Stock) -> Entry {
+  moisture_after = left.moisture()
+  Entry { bin: "north", at: no_time, kind, terms: usual_terms, load, moisture_after }
 }
 
 // Two bins, of which north has had 1,000 bushels at 16% and 1,000 at 20%.
@@ -13,7 +14,7 @@ fn filled() -> State {
   var state = State {}, stock = Stock.empty()
   for number, moisture in [shrink.Moisture(16), shrink.Moisture(20)] {
     load = stock.deliver(state.terms, 1000.0, moisture)
-    state.entries.insert(number + 1, north_entry(:delivery, load))
+    state.entries.insert(number + 1, north_entry(:delivery, load, stock))
   }
 
   state.bins.insert("north", Bin { stock })
@@ -36,7 +37,7 @@ fn broken_by_delivery(tamper: fn(edit Entry)) -> Text {
   broken_by(state => {
     var bin = state.bins.get("north") else panic("north exists")
     load = bin.stock.deliver(state.terms, 100.0, 18.00)
-    var entry = north_entry(:delivery, load)
+    var entry = north_entry(:delivery, load, bin.stock)
     tamper(edit entry)
     state.entries.insert(3, entry)
     state.bins.put("north", bin)
@@ -68,7 +69,7 @@ test "a withdrawal is at its bin's blended moisture" {
   broken = broken_by(state => {
     var bin = state.bins.get("north") else panic("north exists")
     load = Movement { ..bin.stock.withdraw(state.terms, 100.0), moisture }
-    state.entries.insert(3, north_entry(:withdrawal, load))
+    state.entries.insert(3, north_entry(:withdrawal, load, bin.stock))
 
     state.bins.put("north", bin)
   })
@@ -96,7 +97,7 @@ fn broken_by_factor(kind: Kind, wet: Load, in_force: ShrinkFactor, used: ShrinkF
     }
 
     lost = state.terms.shrink(wet, 18.00) else panic("18% isn't too wet")
-    entry = north_entry(kind, Movement { ..moved, shrink: lost })
+    entry = north_entry(kind, Movement { ..moved, shrink: lost }, bin.stock)
     state.entries.insert(3, Entry { ..entry, terms: state.terms })
     state.bins.put("north", bin)
   })
@@ -114,4 +115,66 @@ test "a charge is adjusted only to empty the bin, or raised to keep dry bushels 
 
   // This leaves as many dry bushels as wet ones too, but by lowering 1820.2 to 1816.0.
   expect broken_by_factor(:withdrawal, 1900.0, 1.4, 2).contains("wet minus shrink")
+}
+
+// A stock of two loads of 1,000 bushels. Any two moistures from 15% up that add to 36 give it
+// north's bushels and average, so only its extremes differ.
+fn stock_of(first: Moisture, second: Moisture) -> Stock {
+  var stock = Stock.empty()
+  for moisture in [first, second] { _ = stock.deliver(usual_terms, 1000.0, moisture) }
+  stock
+}
+
+// A stock with north's bushels and extremes, but an average of 17%.
+fn drier_stock() -> Stock {
+  var stock = Stock.empty()
+  terms = Terms { ..usual_terms, shrink_factor: 2.1 }
+  _ = stock.deliver(terms, 1500.0, 16.00)
+  _ = stock.deliver(terms, 500.0, 20.00)
+  stock
+}
+
+test "a blend and its extremes can't change without an entry" {
+  expect broken_by(state => state.bins.put("north", Bin { stock: stock_of(16.00, 20.00) })) == ""
+  stock = each(stock_of(17.00, 19.00), drier_stock())
+  expect broken_by(state => state.bins.put("north", Bin { stock })).contains("only with an entry")
+}
+
+test "a load can't bring a blend or extremes that its entry doesn't explain" {
+  kind = each(Kind.all)
+  start = each(stock_of(17.00, 19.00), drier_stock())
+  broken = broken_by(state => {
+    var honest = stock_of(16.00, 20.00), stock = start
+    load = match kind {
+      :delivery => honest.deliver(state.terms, 0.1, 18.00)
+      :withdrawal => honest.withdraw(state.terms, 0.1)
+    }
+
+    _ = match kind {
+      :delivery => stock.deliver(state.terms, 0.1, 18.00)
+      :withdrawal => stock.withdraw(state.terms, 0.1)
+    }
+
+    state.entries.insert(3, north_entry(kind, load, stock))
+    state.bins.put("north", Bin { stock })
+  })
+
+  expect broken.contains("blend follows")
+}
+
+test "an empty bin takes on the moisture of its first load" {
+  moisture: Moisture = each(13.99, 14.00)
+  broken = broken_by(state => {
+    var stock = Stock.empty()
+    load = Movement { ..stock.deliver(state.terms, 100.0, moisture), moisture: 14.00 }
+    state.entries.insert(3, Entry { ..north_entry(:delivery, load, stock), bin: "south" })
+    state.bins.put("south", Bin { stock })
+  })
+
+  expect if moisture == 14.00 { broken == "" } else { broken.contains("blend follows") }
+}
+
+test "an entry notes the moisture that it left" {
+  expect broken_by_delivery(entry => { entry.moisture_after = none }).contains("moisture it left")
+  expect broken_by_delivery(entry => { entry.moisture_after = 18.01 }).contains("moisture it left")
 }
