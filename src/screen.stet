@@ -4,7 +4,7 @@ import server/http { Anyone, Request }
 import server/page
 import server/updates
 import server/verbs { Verbs }
-import ./state { database, State }
+import ./state { database }
 
 const screen: Html = embed "screen.html"
 const script: Literal = embed "screen.js"
@@ -18,9 +18,5 @@ pub fn add_routes(edit router: http.Router<()>) {
 // The screen reads GET /bins again at each event. The first comes at once, so a screen that
 // reconnects catches up by itself.
 fn watch(_: Anyone, edit out: http.Stream, request: Request) {
-  updates.notify_on_change(request, "", edit out, () => some(revision(database.state())))
+  updates.notify_on_change(request, "", edit out, () => some(database.state().revision()))
 }
-
-// This rises with each change to the bins, since no row is ever removed and a bin's stock changes
-// only with a new entry.
-fn revision(state: State) -> Int { state.bins.size() + state.entries.size() }

@@ -43,6 +43,9 @@ pub type State {
 
 pub State is store.Tables
 
+// A number that rises with each change to the bins, as `rules` shows.
+pub fn State.revision(self) -> Int { @bins.size() + @entries.size() }
+
 pub const database = saved_state.Database<State>.new()
 
 // Bins called "North" and "north" would be mixed up at the scale house.
@@ -154,6 +157,25 @@ pub State is saved_state.Stored {
 
     kept_needs_entry = tx.keeps_rule("a bin's stock changes only with an entry", needs_entry)
     proved require kept_needs_entry
+
+    screen_is_told =
+      bins.all_changes(before.bins, (_, _, _) => after.revision() > before.revision())
+    kept_screen_is_told = tx.keeps_rule("a change to a bin raises the revision", screen_is_told)
+
+    // **No silent change.** The live screen watches the revision.
+    proved require kept_screen_is_told
+
+    // The sheets rely on the numbers for the order that loads were recorded in.
+    in_turn = entries.all_changes(before.entries, (number, _, _) => {
+      before.entries.size() < number <= entries.size()
+    })
+
+    kept_in_turn = tx.keeps_rule("entries are numbered in turn", in_turn)
+    proved require kept_in_turn
+
+    dated_now = entries.all_new_values(before.entries, entry => entry.at, at => at == tx.now)
+    kept_dated_now = tx.keeps_rule("a load is dated when it's recorded", dated_now)
+    proved require kept_dated_now
   }
 }
 

@@ -33,13 +33,13 @@ fn broken_from<E>(before: State, change: fn(edit State) fails E) -> Text {
 }
 
 // Makes a delivery to north, whose entry is tampered with before it's saved.
-fn broken_by_delivery(tamper: fn(edit Entry)) -> Text {
+fn broken_by_delivery(tamper: fn(edit Entry), number: Int = 3) -> Text {
   broken_by(state => {
     var bin = state.bins.get("north") else panic("north exists")
     load = bin.stock.deliver(state.terms, 100.0, 18.00)
     var entry = north_entry(:delivery, load, bin.stock)
     tamper(edit entry)
-    state.entries.insert(3, entry)
+    state.entries.insert(number, entry)
     state.bins.put("north", bin)
   })
 }
@@ -177,4 +177,13 @@ test "an empty bin takes on the moisture of its first load" {
 test "an entry notes the moisture that it left" {
   expect broken_by_delivery(entry => { entry.moisture_after = none }).contains("moisture it left")
   expect broken_by_delivery(entry => { entry.moisture_after = 18.01 }).contains("moisture it left")
+}
+
+test "entries are numbered in turn" {
+  expect broken_by_delivery(_ => {}, number: each(0, 4)).contains("in turn")
+}
+
+test "a load can't be dated earlier or later" {
+  shift = each(-1ms, 1ms)
+  expect broken_by_delivery(entry => { entry.at += shift }).contains("when it's recorded")
 }
