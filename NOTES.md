@@ -22,4 +22,5 @@
 - A withdrawal takes a share of every delivery, so each is "still counted" until the bin is empty.
 - New terms apply to later loads only, both in and out. Nothing that's already booked is worked out again.
 - A load is dated when it's recorded, by the server's clock, and can't be backdated.
+- A sheet's bushels add up the loads by their dates, and its moisture is what the last of those to be recorded left. If the clock was set back across a month's end, each month still opens where the last one closed, but the balance between the two may be one that the bin never held, and can be negative.
 - The ledger of a month that isn't over closes on what the bin holds so far. Every bin is in every month's ledger, even a month from before it was added.

@@ -46,7 +46,20 @@ fn Period.of(month: YearMonth) -> Period {
   }
 }
 
-data Balance { wet: Bushels, dry: Bushels, moisture: Moisture? }
+// What some of a bin's entries come to. The moisture is what the last one to be recorded left, and
+// `last_entry` is its number, or 0 if there are none.
+data Balance { wet: Bushels, dry: Bushels, moisture: Moisture? = none, last_entry: Int = 0 }
+
+fn Balance.add(edit self, number: Int, entry: Entry) {
+  @wet += entry.signed(entry.load.wet)
+  @dry += entry.signed(entry.load.dry)
+
+  // If the clock was set back, a later load may already be in an earlier month.
+  if number > @last_entry {
+    @moisture = entry.moisture_after
+    @last_entry = number
+  }
+}
 
 // This works back from what the bin holds now, so a recent month is quick however long the ledger
 // is. It goes by each entry's time, so the months add up even if the clock was once set back.
@@ -58,9 +71,14 @@ fn balance_before(state: State, name: Str, bin: Bin, moment: Moment) -> Balance 
     dry -= entry.signed(entry.load.dry)
   }
 
-  earlier = state.entries.all_by(it => it.bin_and_time).under(name).before((name, moment))
-  latest = earlier.reversed().limit(1).values()
-  Balance { wet, dry, moisture: latest.first()?.moisture_after }
+  for row in state.entries.all_with_key(it => it.bin, name).reversed() {
+    entry = row.value()
+    if entry.at < moment {
+      return Balance { wet, dry, moisture: entry.moisture_after, last_entry: row.key() }
+    }
+  }
+
+  Balance { wet, dry }
 }
 
 fn write_bin(edit sheet: csv.Writer, state: State, name: Str, bin: Bin, period: Period) {
@@ -70,12 +88,7 @@ fn write_bin(edit sheet: csv.Writer, state: State, name: Str, bin: Bin, period: 
   of_bin = state.entries.all_by(it => it.bin_and_time).under(name)
   for number in of_bin.from((name, period.start)).before((name, period.end)).keys().sorted() {
     entry = state.entries.get(number) else panic("an index lists only rows that exist")
-    balance = Balance {
-      wet: balance.wet + entry.signed(entry.load.wet),
-      dry: balance.dry + entry.signed(entry.load.dry),
-      moisture: entry.moisture_after,
-    }
-
+    balance.add(number, entry)
     write_entry(edit sheet, number, entry, period.zone, balance)
   }
 

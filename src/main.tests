@@ -344,6 +344,38 @@ test "the months still add up after the clock was set back" {
   })
 }
 
+// The last three columns of each row: the bin's wet bushels, dry bushels and moisture.
+fn balances(month: Str) -> List<Text> {
+  ledger("/bins/north/ledgers/{month}").map(row => row.split(',').list().last_items(3).join(" "))
+}
+
+test "after the clock was set back within a month, the next opens on the bin's true moisture" {
+  with_server(() => {
+    _ = add_bin("north")
+    set_clock("2027-03-20T12:00:00Z")
+    _ = deliver("north", "100", "10")
+    set_clock("2027-03-20T11:00:00Z")
+    _ = deliver("north", "300", "14")
+    expect holdings("north") == "400.0 400.0 13.00"
+    expect balances("2027-03").last() == some("400.0 400.0 13.00")
+    expect balances("2027-04") == ["400.0 400.0 13.00", "400.0 400.0 13.00"]
+  })
+}
+
+test "after the clock was set back into another month, the later one closes on the true moisture" {
+  with_server(() => {
+    _ = add_bin("north")
+    set_clock("2027-04-01T00:30:00Z")
+    _ = deliver("north", "100", "10")
+    set_clock("2027-03-31T23:30:00Z")
+    _ = deliver("north", "300", "14")
+    expect holdings("north") == "400.0 400.0 13.00"
+    expect balances("2027-03") == ["0.0 0.0 ", "300.0 300.0 13.00", "300.0 300.0 13.00"]
+    expect balances("2027-04") == ["300.0 300.0 13.00", "400.0 400.0 13.00", "400.0 400.0 13.00"]
+    expect balances("2027-05") == ["400.0 400.0 13.00", "400.0 400.0 13.00"]
+  })
+}
+
 test "the manager's page and its script are served" {
   with_server(() => {
     expect anonymous().get("/").body.contains(`<script src="/screen.js">`)

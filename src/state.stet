@@ -55,10 +55,14 @@ BinIndexes is store.Indexes<Text, Bin> {
   fn add_keys(edit self, name: Text, _bin: Bin) { @lower_name.add_unique(name.lower_ascii()) }
 }
 
-pub data EntryIndexes { pub bin_and_time: store.Index<(Text, Moment)> }
+// The two give a bin's entries in the same order, unless the clock was once set back.
+pub data EntryIndexes { pub bin_and_time: store.Index<(Text, Moment)>, pub bin: store.Index<Text> }
 
 EntryIndexes is store.Indexes<Int, Entry> {
-  fn add_keys(edit self, _number: Int, entry: Entry) { @bin_and_time.add((entry.bin, entry.at)) }
+  fn add_keys(edit self, _number: Int, entry: Entry) {
+    @bin_and_time.add((entry.bin, entry.at))
+    @bin.add(entry.bin)
+  }
 }
 
 pub State is saved_state.Stored {
