@@ -1,11 +1,13 @@
 // These tests run the real server on a simulated network, disk and clock.
 import csv
 import json
+import random
 import tasks
 import time
 import server/scenarios {
   OpenStream, Reply, anonymous, checkpoint, kill, move_clock, power_loss, start,
 }
+import ./model { fixed, BinId, Elevator }
 
 with scenarios
 
@@ -383,4 +385,98 @@ test "the manager's page and its script are served" {
     expect script.header("content-type").starts_with("text/javascript")
     expect script.body.contains(`EventSource("/live")`)
   })
+}
+
+// These are in the model's units. The wettest loads are too wet for the steepest factors.
+type Tenths = Int where 1 <= it <= 20_000
+type Reading = Int where 0 <= it <= 4_000
+type Factor = Int where 0 <= it <= 50_000
+
+type Action =
+  | deliver(BinId, Tenths, Reading)
+  | withdraw(BinId, Tenths)
+  | leave(BinId, u8)  // Withdraws all but this many tenths, since charges are adjusted there.
+  | set_terms(Reading, Factor)
+  | set_clock(model.Time)
+  | power_cut
+
+type Actions = List<Action> where it.size <= 24
+
+const ticket_fields: List<Text> = [
+  "entry", "kind", "moisture", "wet_bushels", "shrink_bushels", "adjustment", "dry_bushels", "bin",
+]
+
+fn outcome(reply: Reply) -> Text {
+  if reply.status() != 201 { return refusal(reply) }
+  "201 {ticket_fields.map(field => reply.json_at(field)).join(" ")}"
+}
+
+fn withdraw_from_both(edit plain: Elevator, bin: BinId, wet: Int) {
+  expect outcome(withdraw(bin.name, fixed(wet, 1))) == plain.withdraw(bin, wet)
+}
+
+fn act_on_both(edit plain: Elevator, action: Action) {
+  set_clock(plain.time.utc)
+  match action {
+    :deliver(bin, wet, moisture) => {
+      reply = deliver(bin.name, fixed(wet, 1), fixed(moisture, 2))
+      expect outcome(reply) == plain.deliver(bin, wet, moisture)
+    }
+    :withdraw(bin, wet) => withdraw_from_both(edit plain, bin, wet)
+    :leave(bin, left) => withdraw_from_both(edit plain, bin, max(plain.held(bin).wet - left, 1))
+    :set_terms(standard, factor) => {
+      body = "\{\"standard_moisture\":{fixed(standard, 2)},\"shrink_factor\":{fixed(factor, 4)}}"
+      expect anonymous().put("/terms", body).body == body
+      plain.standard = standard
+      plain.factor = factor
+    }
+    :set_clock(to) => plain.time = to
+    :power_cut => {
+      power_loss()
+      start([])
+    }
+  }
+}
+
+// Checks every ticket, the bins after each action, and at the end every cell of every sheet.
+fn compare_with_model(actions: [Action]) {
+  scenarios.run(main, settings: ["TIME_ZONE=America/Chicago"], () => {
+    var plain = Elevator()
+    for bin in BinId.all { expect add_bin(bin.name).status() == 201 }
+    for action in actions {
+      act_on_both(edit plain, action)
+      views = BinId.all.map(bin => plain.view(bin)).join(",")
+      expect anonymous().get("/bins").json_at("bins") == "[{views}]"
+    }
+
+    for (month, last_day) in model.months {
+      path = "/ledgers/2027-{month.zero_pad(2)}"
+      expect ledger(path) == BinId.all.flat_map(bin => plain.sheet(bin, month, last_day))
+      expect ledger("/bins/north{path}") == plain.sheet(:north, month, last_day)
+    }
+  })
+}
+
+test "tickets, bins and sheets agree with a plain model" (actions: Actions) {
+  compare_with_model(actions)
+}
+
+// Generated lists are short, and their numbers lean to the ends of their ranges. This has a long
+// run of ordinary loads, which is what fills a bin with many moistures over several months.
+test "they still agree after a busy season" (seed: u64) {
+  set_time_limit(120s)
+  var rng = random.new(seed), actions = List<Action>()
+  for _ in 0..80 {
+    bin = BinId.all[rng.below(3)]
+    actions.push(match rng.below(20) {
+      0 => :set_terms(1_300 + rng.below(300), 10_000 + rng.below(10_000))
+      1..=3 => :set_clock(model.Time.all[rng.below(model.Time.all.size)])
+      4 => :leave(bin, 0)
+      5 => :leave(bin, u8(rng.below(256)))
+      6..=10 => :withdraw(bin, 1 + rng.below(15_000))
+      else => :deliver(bin, 1 + rng.below(20_000), 1_000 + rng.below(1_500))
+    })
+  }
+
+  compare_with_model(actions)
 }

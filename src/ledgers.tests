@@ -1,0 +1,20 @@
+import ./shrink { usual_terms }
+import ./stock { Stock }
+
+// A scene can't date a load to the millisecond, so this puts entries straight into a State.
+test "a load in the first millisecond of a period is in that one alone" {
+  start = Moment.epoch() + 24h
+  end = start + 24h
+  var state = State {}, stock = Stock.empty(), sheet = new_sheet()
+  for index, at in [start - 1ms, start, end - 1ms, end] {
+    load = stock.deliver(usual_terms, 100.0, Moisture(shrink.Percent.units(1000 + 100 * index)))
+    moisture_after = stock.moisture()
+    entry = Entry { bin: "north", at, kind: :delivery, terms: usual_terms, load, moisture_after }
+    state.entries.insert(index + 1, entry)
+  }
+
+  write_bin(edit sheet, state, "north", Bin { stock }, Period { zone: Zone.new_utc(), start, end })
+  rows = csv.rows(sheet.take_text(), ',')[1..]
+  expect rows.map(cells => cells.last_items(3).join(" "))
+    == ["100.0 100.0 10.00", "200.0 200.0 10.50", "300.0 300.0 11.00", "300.0 300.0 11.00"]
+}
