@@ -18,13 +18,32 @@ data Delivery is Json { wet_bushels: Load, moisture: Moisture }
 
 fn deliver(_: Anyone<NoLimit>, request: Request, name: Str, delivery: Delivery) -> Response {
   database.write(request, rules.no_caller(), (state, tx) => {
-    var bin = error.found(state.bins.get(name))
-    load = bin.stock.deliver(state.terms, delivery.wet_bushels, delivery.moisture) catch refusal {
-      fail error_for(refusal)
-    }
-
-    record(edit state, name, bin, :delivery, load, tx.now)
+    Created(book_delivery(edit state, name, delivery, tx.now)).respond()
   })
+}
+
+fn book_delivery(edit state: State, name: Str, delivery: Delivery, at: Moment) -> Ticket {
+  // **A fair delivery is accepted,** and it's booked as it was sent, in the bin that was named.
+  claim succeeds
+    == ((old state).bins.row(name) is some(bin)
+      and bin.stock.wet + delivery.wet_bushels <= shrink.max_bushels
+      and not shrink.is_too_wet(state.terms, delivery.moisture))
+
+  claim if succeeds {
+    is_on_record(result, state, name)
+      and result.kind is :delivery
+      and result.wet_bushels == delivery.wet_bushels
+      and result.moisture == delivery.moisture
+  }
+
+  claim state.bins.differs_only_at(old state.bins, name) and state.terms == old state.terms
+
+  var bin = error.found(state.bins.get(name))
+  load = bin.stock.deliver(state.terms, delivery.wet_bushels, delivery.moisture) catch refusal {
+    fail error_for(refusal)
+  }
+
+  record(edit state, name, bin, :delivery, load, at)
 }
 
 // There's no moisture here, because the bin's blend decides it.
@@ -32,13 +51,27 @@ data Withdrawal is Json { wet_bushels: Load }
 
 fn withdraw(_: Anyone<NoLimit>, request: Request, name: Str, withdrawal: Withdrawal) -> Response {
   database.write(request, rules.no_caller(), (state, tx) => {
-    var bin = error.found(state.bins.get(name))
-    load = bin.stock.withdraw(state.terms, withdrawal.wet_bushels) catch refusal {
-      fail error_for(refusal)
-    }
-
-    record(edit state, name, bin, :withdrawal, load, tx.now)
+    Created(book_withdrawal(edit state, name, withdrawal.wet_bushels, tx.now)).respond()
   })
+}
+
+fn book_withdrawal(edit state: State, name: Str, wet: Load, at: Moment) -> Ticket {
+  // **A fair withdrawal is accepted,** and it's booked as it was sent, in the bin that was named.
+  claim succeeds
+    == ((old state).bins.row(name) is some(bin)
+      and bin.stock.moisture() is some(moisture)
+      and state.terms.shrink(wet, moisture) is some(lost)
+      and (wet == bin.stock.wet or (wet < bin.stock.wet and wet - lost <= bin.stock.dry)))
+
+  claim if succeeds {
+    is_on_record(result, state, name) and result.kind is :withdrawal and result.wet_bushels == wet
+  }
+
+  claim state.bins.differs_only_at(old state.bins, name) and state.terms == old state.terms
+
+  var bin = error.found(state.bins.get(name))
+  load = bin.stock.withdraw(state.terms, wet) catch refusal { fail error_for(refusal) }
+  record(edit state, name, bin, :withdrawal, load, at)
 }
 
 // The scale ticket for a load, and the bin as that load left it.
@@ -54,6 +87,26 @@ data Ticket is Json {
   bin: BinView,
 }
 
+// Whether a ticket shows just what's stored for its entry, and for the bin with this name.
+spec fn is_on_record(ticket: Ticket, state: State, name: Str) -> Bool {
+  state.entries.row(ticket.entry) is some(entry)
+    and entry.bin == name
+    and ticket.at == entry.at
+    and ticket.kind == entry.kind
+    and ticket.wet_bushels == entry.load.wet
+    and ticket.moisture == entry.load.moisture
+    and ticket.shrink_bushels == entry.load.shrink
+    and ticket.dry_bushels == entry.load.dry
+    and ticket.dry_bushels == ticket.wet_bushels - ticket.shrink_bushels + ticket.adjustment
+    and state.bins.row(name) is some(bin)
+    and ticket.bin.name == name
+    and ticket.bin.wet_bushels == bin.stock.wet
+    and ticket.bin.dry_bushels == bin.stock.dry
+    and ticket.bin.moisture == bin.stock.moisture()
+    and ticket.bin.lowest_moisture == bin.stock.blend?.lowest
+    and ticket.bin.highest_moisture == bin.stock.blend?.highest
+}
+
 // Saves a load's entry along with the bin as it left it, and returns its ticket.
 fn record(
   edit state: State,
@@ -62,13 +115,13 @@ fn record(
   kind: Kind,
   load: Movement,
   at: Moment,
-) -> Response {
+) -> Ticket {
   moisture_after = bin.stock.moisture()
   entry = Entry { bin: name, at, kind, terms: state.terms, load, moisture_after }
   number = state.entries.size() + 1
   state.entries.insert(number, entry)
   state.bins.put(name, bin)
-  ticket = Ticket {
+  Ticket {
     entry: number,
     at,
     kind,
@@ -79,8 +132,6 @@ fn record(
     dry_bushels: load.dry,
     bin: bins.view(name, bin),
   }
-
-  Created(ticket).respond()
 }
 
 fn error_for(refusal: Refusal) -> error.Error {
