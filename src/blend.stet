@@ -33,6 +33,9 @@ pub fn Blend.mixed(self, held: Load, wet: Load, moisture: Moisture) -> Blend {
   claim result.weight == held + wet
   claim is_rounded(result.water - wet.units * moisture.units, @water * held.units, @weight.units)
 
+  // **Toward the load.** A wet load never makes a bin look drier, nor a dry one wetter.
+  claim min(@moisture(), moisture) <= result.moisture() <= max(@moisture(), moisture)
+
   water_held =
     @water.mul_div(held.units, @weight.units, :half_up) else panic("a bin's water fits in an Int")
 
@@ -40,12 +43,24 @@ pub fn Blend.mixed(self, held: Load, wet: Load, moisture: Moisture) -> Blend {
     @water, @weight.units, held.units, water_held, @lowest.units, @highest.units,
   )
 
-  Blend {
+  mixed = Blend {
     water: water_held + wet.units * moisture.units,
     weight: held + wet,
     lowest: min(@lowest, moisture),
     highest: max(@highest, moisture),
   }
+
+  proof share_is_near(@water, @weight.units, held.units, water_held, @moisture().units)
+  proof mix_is_between(
+    water_held,
+    held.units,
+    @moisture().units,
+    wet.units,
+    moisture.units,
+    mixed.moisture().units,
+  )
+
+  mixed
 }
 
 pub fn Blend.moisture(self) -> Moisture {
@@ -62,4 +77,23 @@ proof fn share_is_in_range(water: Int, weight: Int, part: Int, share: Int, low: 
   require weight > 0 and part > 0 and low * weight <= water <= high * weight
   require is_rounded(share, water * part, weight)
   claim low * part <= share <= high * part
+}
+
+// That share is also within half a unit of the average that was `shown` for all of the grain.
+proof fn share_is_near(water: Int, weight: Int, part: Int, share: Int, shown: Int) {
+  require weight > 0 and part > 0
+  require is_rounded(share, water * part, weight) and is_rounded(shown, water, weight)
+  claim (2 * shown - 1) * part <= 2 * share <= (2 * shown + 1) * part
+
+  prove (2 * shown - 1) * weight * part <= 2 * water * part < (2 * shown + 1) * weight * part
+  prove (2 * shown - 1) * part < 2 * share + 1
+  prove 2 * share - 1 < (2 * shown + 1) * part
+}
+
+// So mixing it with a load gives an average between the one that was shown and the load's.
+proof fn mix_is_between(share: Int, part: Int, shown: Int, wet: Int, moisture: Int, mixed: Int) {
+  require part > 0 and wet > 0
+  require (2 * shown - 1) * part <= 2 * share <= (2 * shown + 1) * part
+  require is_rounded(mixed, share + wet * moisture, part + wet)
+  claim min(shown, moisture) <= mixed <= max(shown, moisture)
 }

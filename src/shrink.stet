@@ -41,6 +41,14 @@ pub fn Terms.shrink(self, wet: Load, moisture: Moisture) -> Amount? {
   Amount(wet.mul_div(share, whole_load, :half_up) else never)
 }
 
+// A farmer can't lose less of a load by bringing it in wetter.
+pub proof fn wetter_never_shrinks_less(terms: Terms, wet: Load, drier: Moisture, wetter: Moisture) {
+  require drier <= wetter
+  claim if terms.shrink(wet, wetter) is some(most) {
+    terms.shrink(wet, drier) is some(least) and least <= most
+  }
+}
+
 // Whether n is top / bottom, rounded to the nearest whole number, with a half going up.
 pub spec fn is_rounded(n: Int, top: Int, bottom: Int) -> Bool {
   (2 * n - 1) * bottom <= 2 * top < (2 * n + 1) * bottom

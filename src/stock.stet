@@ -107,6 +107,9 @@ pub fn Stock.withdraw(edit self, terms: Terms, wet: Load) -> Movement {
     result.dry == wet - result.shrink or (result.dry > wet - result.shrink and @dry == @wet)
   }
 
+  // **No overcharge.** Not even an adjustment takes more dry bushels than the load weighed.
+  claim if succeeds { result.dry <= wet }
+
   claim if @wet > 0 { @blend == old @blend }
 
   if wet > @wet { fail Refusal.not_enough_wet }
