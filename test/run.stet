@@ -10,14 +10,25 @@ import time
 import web
 
 type Bushels = Decimal(1)
+type Percent = Decimal(2)
 
 data NewBin is Json { name: Text }
 data Delivery is Json { wet_bushels: Bushels, moisture: Int }
 data Withdrawal is Json { wet_bushels: Bushels }
 data Ticket is Json { at: Moment }
-data Bin is Json { name: Text, dry_bushels: Bushels }
+data Bin is Json { name: Text, wet_bushels: Bushels, dry_bushels: Bushels, moisture: Percent? }
 data Bins is Json { bins: List<Bin> }
-data Line is csv.Csv { bin: Text, kind: Text, dry_bushels: Bushels?, bin_dry_bushels: Bushels }
+
+data Line is csv.Csv {
+  bin: Text,
+  kind: Text,
+  moisture: Percent?,
+  wet_bushels: Bushels?,
+  dry_bushels: Bushels?,
+  bin_wet_bushels: Bushels,
+  bin_dry_bushels: Bushels,
+  bin_moisture: Percent?,
+}
 
 const max_bins = 1_000
 const scales = 16
@@ -54,25 +65,41 @@ fn month_of(ticket: Ticket) -> time.YearMonth {
   time.YearMonth { year: date.year, month: date.month }
 }
 
+// Takes a bin on to the next line of its ledger.
+fn follow(edit bin: Bin, line: Line) {
+  bin.wet_bushels += line.wet_bushels else 0
+  bin.dry_bushels += line.dry_bushels else 0
+  if line.bin_wet_bushels != bin.wet_bushels or line.bin_dry_bushels != bin.dry_bushels {
+    panic("a balance isn't the sum of the entries above it")
+  }
+
+  if line.kind == "withdrawal" and line.moisture != bin.moisture {
+    panic("a withdrawal isn't at the blend above it")
+  }
+
+  if line.kind != "delivery" and line.bin_moisture != bin.moisture {
+    panic("a blend moved without a delivery")  // No bin is emptied here.
+  }
+
+  bin.moisture = line.bin_moisture
+}
+
 fn check_ledgers(api: web.Client, months: [time.YearMonth], entries: Int) {
-  var sums = Map<Text, Bushels>(), found = 0
+  var followed = Map<Text, Bin>(), found = 0
   for month in months {
     sheet = api.get("/ledgers/{month}").body.utf8() else panic("the ledger isn't text")
     for line in csv.decode<Line>(sheet, ',') {
-      edit sum = sums.get_or_insert(line.bin, 0)
-      if line.dry_bushels is some(dry) {
-        sum += dry
-        found += 1
-      }
-
-      if line.bin_dry_bushels != sum { panic("a balance isn't the sum of the entries above it") }
+      empty = Bin { name: line.bin, wet_bushels: 0, dry_bushels: 0, moisture: none }
+      edit bin = followed.get_or_insert(line.bin, empty)
+      follow(edit bin, line)
+      if line.dry_bushels is not none { found += 1 }
     }
   }
 
   if found != entries { panic("an entry is lost or repeated") }
   bins = api.get_json<Bins>("/bins").bins
   if bins.size != max_bins { panic("a bin is lost") }
-  if bins.any(bin => sums.get(bin.name) != some(bin.dry_bushels)) {
+  if bins.any(bin => followed.get(bin.name) != some(bin)) {
     panic("a bin doesn't match its ledger")
   }
 }
