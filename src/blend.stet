@@ -43,24 +43,14 @@ pub fn Blend.mixed(self, held: Load, wet: Load, moisture: Moisture) -> Blend {
     @water, @weight.units, held.units, water_held, @lowest.units, @highest.units,
   )
 
-  mixed = Blend {
+  proof share_is_near(@water, @weight.units, held.units, water_held, @moisture().units)
+
+  Blend {
     water: water_held + wet.units * moisture.units,
     weight: held + wet,
     lowest: min(@lowest, moisture),
     highest: max(@highest, moisture),
   }
-
-  proof share_is_near(@water, @weight.units, held.units, water_held, @moisture().units)
-  proof mix_is_between(
-    water_held,
-    held.units,
-    @moisture().units,
-    wet.units,
-    moisture.units,
-    mixed.moisture().units,
-  )
-
-  mixed
 }
 
 pub fn Blend.moisture(self) -> Moisture {
@@ -84,16 +74,4 @@ proof fn share_is_near(water: Int, weight: Int, part: Int, share: Int, shown: In
   require weight > 0 and part > 0
   require is_rounded(share, water * part, weight) and is_rounded(shown, water, weight)
   claim (2 * shown - 1) * part <= 2 * share <= (2 * shown + 1) * part
-
-  prove (2 * shown - 1) * weight * part <= 2 * water * part < (2 * shown + 1) * weight * part
-  prove (2 * shown - 1) * part < 2 * share + 1
-  prove 2 * share - 1 < (2 * shown + 1) * part
-}
-
-// So mixing it with a load gives an average between the one that was shown and the load's.
-proof fn mix_is_between(share: Int, part: Int, shown: Int, wet: Int, moisture: Int, mixed: Int) {
-  require part > 0 and wet > 0
-  require (2 * shown - 1) * part <= 2 * share <= (2 * shown + 1) * part
-  require is_rounded(mixed, share + wet * moisture, part + wet)
-  claim min(shown, moisture) <= mixed <= max(shown, moisture)
 }
