@@ -8,6 +8,7 @@
 2. **Who may use it?** The spec names no sign-in, so there is none. Anyone who can reach the server can record loads and change the shrink factor.
 3. **What are the standard and the factor?** The spec gives neither. There's one pair for the whole elevator, which starts at corn's usual 15.00% and 1.40% a point. Crops with different standards would need a pair for each bin.
 4. **How is a mistyped load corrected?** The spec has no corrections, so an entry can't be edited or voided.
+5. **Which month has a load that was recorded after the clock was set back?** For now, the month of its date, even if an earlier load is dated in the next month. Each month still opens where the last one closed. But the balance between those two may be one that the bin never held, and is negative if grain that came in "April" went out in "March".
 
 ## Rules that must always hold
 1. A withdrawal is charged at the bin's blended moisture, never at one delivery's.
@@ -17,10 +18,12 @@
 5. The blended moisture lies between the lowest and highest moisture of the grain still counted in the bin.
 6. A bin never shows more dry bushels than wet ones, so an empty bin shows none.
 7. A load that was recorded is never lost or changed.
+8. A load is booked at its wet bushels minus its shrink, apart from the adjustments in question 1.
+9. A bin's figures change only by a recorded load, and the live screen is told of each change.
 
 ## Other rules
 - A withdrawal takes a share of every delivery, so each is "still counted" until the bin is empty.
 - New terms apply to later loads only, both in and out. Nothing that's already booked is worked out again.
 - A load is dated when it's recorded, by the server's clock, and can't be backdated.
-- A sheet's bushels add up the loads by their dates, and its moisture is what the last of those to be recorded left. If the clock was set back across a month's end, each month still opens where the last one closed, but the balance between the two may be one that the bin never held, and can be negative.
+- A sheet's balance adds up the loads by their dates. Its moisture is what the last of those loads to be recorded left.
 - The ledger of a month that isn't over closes on what the bin holds so far. Every bin is in every month's ledger, even a month from before it was added.

@@ -37,16 +37,29 @@ Bushels have one decimal place, moisture two and the factor four, and finer numb
 A load is refused with 409 `not_enough_grain`, `not_enough_dry_bushels` or `bin_full` (past 100 million bushels), or with 422 `too_wet` if it would shrink by more than its size.
 
 ## What's proved
-- A load at or below standard moisture shrinks by zero. A wetter one shrinks by the factor for each point above it, to the nearest tenth of a bushel.
-- A withdrawal is charged at its bin's blended moisture, and leaves the blend of what remains as it was. The charge is adjusted only to empty the bin, or to keep it from showing more dry bushels than wet ones (NOTES.md, question 1).
-- A withdrawal of more than the bin holds is refused. Any other is accepted, unless it's too wet, or it leaves some grain and is charged more dry bushels than the bin has.
-- A delivery is weighted into the blend by its wet bushels. The blend lies between the lowest and highest moisture delivered since the bin was last empty.
+Of one load:
+- A load at or below standard moisture shrinks by zero. A wetter one shrinks by the factor for each point above it, to the nearest tenth of a bushel, and wetter grain never shrinks less.
+- A withdrawal is charged at its bin's blended moisture, and leaves the blend of what remains as it was. The charge is adjusted only to empty the bin, or to keep it from showing more dry bushels than wet ones (NOTES.md, question 1). It's never more than the load's wet bushels.
+- A delivery is refused only as too wet, or else for overfilling its bin. A withdrawal is refused only as more than the bin holds, or else as too wet, or else because it leaves some grain and is charged more dry bushels than the bin has. The first reason that applies is the one given.
+- Any other load for a bin that exists is accepted. It's booked in that bin with the numbers that the route read, and its ticket has the figures that were stored.
+- A delivery is weighted into the blend by its wet bushels, and never moves the blend away from its own moisture, or past it. The blend lies between the lowest and highest moisture delivered since the bin was last empty.
 - A bin's dry bushels are never negative, and never more than its wet ones.
-- Every route keeps a bin's dry and wet bushels equal to its deliveries' minus its withdrawals', and none edits or removes an entry. This trusts the library that stores the rows.
+
+Of every route, including any that's added later:
+- A bin's dry and wet bushels stay equal to its deliveries' minus its withdrawals'.
+- A load is shrunk by the terms in force, and a withdrawal at its bin's blend. Its dry bushels are its wet ones minus that shrink, apart from the two adjustments above.
+- A bin's blend and its lowest and highest moisture change only with an entry, and as that load requires. The entry notes the moisture that it left.
+- Entries are numbered in turn and dated when they're recorded. None is edited or removed, and no bin is removed.
+- Each change to a bin raises the number that `/live` watches.
+
+That second list is also checked at each write, and no route may skip its proof. It's about each change, so rows that are already saved aren't checked again. The proofs trust the library that stores the rows, and stop before HTTP and JSON. They show that the arithmetic of a load can't panic, but not that saving it can't fail.
 
 ## What's only tested
-- That the routes record the numbers that were sent, and that tickets, the live figures and the spreadsheets show what's stored, in the right month.
+- That requests are read and replies written correctly, with the right status and code for each refusal.
+- The spreadsheets. Every cell is compared with a plain model (src/model.tests), on generated loads over three bins and several months, with new terms, power cuts and a clock that's set back. So are the tickets and `GET /bins`.
+- That `/live` sends an event when the bins change.
 - That loads survive crashes and power cuts, that a retry is recorded once, and that two trucks can't take the same grain.
 - That over many loads, the blend stays with a model that follows each delivery separately.
+- That the manager's page puts each figure under its heading, refreshes, says when it has lost the server, catches up, and asks for the chosen month's ledger. test/screen.sh runs its script against the built server, with a stand-in for the browser. It needs `nodejs`, and is reported as skipped without it.
 
-The tests check that the manager's page is served, but don't run its script.
+Nothing tests the page in a real browser, or on a connection that goes silent without closing.
