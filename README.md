@@ -41,7 +41,7 @@ Of one load:
 - A load at or below standard moisture shrinks by zero. A wetter one shrinks by the factor for each point above it, to the nearest tenth of a bushel, and wetter grain never shrinks less.
 - A withdrawal is charged at its bin's blended moisture, and leaves the blend of what remains as it was. The charge is adjusted only to empty the bin, or to keep it from showing more dry bushels than wet ones (NOTES.md, question 1). It's never more than the load's wet bushels.
 - A delivery is refused only as too wet, or else for overfilling its bin. A withdrawal is refused only as more than the bin holds, or else as too wet, or else because it leaves some grain and is charged more dry bushels than the bin has. The first reason that applies is the one given.
-- Any other load for a bin that exists is accepted. It's booked in that bin with the numbers that the route read, and its ticket has the figures that were stored.
+- Any other load for a bin that exists is accepted. It's booked in that bin with the numbers that the route passes on, and its ticket has the figures that were stored.
 - A delivery is weighted into the blend by its wet bushels, and never moves the blend away from its own moisture, or past it. The blend lies between the lowest and highest moisture delivered since the bin was last empty.
 - A bin's dry bushels are never negative, and never more than its wet ones.
 
@@ -55,7 +55,7 @@ Of every route, including any that's added later:
 That second list is also checked at each write, and no route may skip its proof. It's about each change, so rows that are already saved aren't checked again. The proofs trust the library that stores the rows, and stop before HTTP and JSON. They show that the arithmetic of a load can't panic, but not that saving it can't fail.
 
 ## What's only tested
-- That requests are read and replies written correctly, with the right status and code for each refusal.
+- That the routes pass on the bin and the numbers that were sent, and write their replies correctly, with the right status and code for each refusal.
 - The spreadsheets. Every cell is compared with a plain model (src/model.tests), on generated loads over three bins and several months, with new terms, power cuts and a clock that's set back. So are the tickets and `GET /bins`.
 - That `/live` sends an event when the bins change.
 - That loads survive crashes and power cuts, that a retry is recorded once, and that two trucks can't take the same grain.
