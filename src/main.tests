@@ -378,6 +378,35 @@ test "after the clock was set back into another month, the later one closes on t
   })
 }
 
+test "grain that came in after midnight and left before it doesn't make a bin negative" {
+  with_server(() => {
+    _ = add_bin("north")
+    set_clock("2027-04-01T00:30:00Z")
+    _ = deliver("north", "1000", "15")
+    set_clock("2027-03-31T23:30:00Z")
+    _ = withdraw("north", "400")
+    held: List<Text> = ["0.0 0.0 ", "1000.0 1000.0 15.00", "600.0 600.0 15.00"]
+    expect (balances("2027-03") + balances("2027-04")).all(balance => held.has(balance))
+  })
+}
+
+test "a load that's dated years out leaves the months that are over as they were" {
+  with_server(() => {
+    fill_north()
+    set_clock("2027-06-10T12:00:00Z")
+    for _ in 0..2 { _ = withdraw("north", "500") }
+    march = ledger("/ledgers/2027-03")
+
+    set_clock(each("2001-01-01T00:00:00Z", "2099-01-01T00:00:00Z"))
+    _ = withdraw("north", "3000")
+    set_clock("2027-06-11T12:00:00Z")
+    for _ in 0..2 { _ = deliver("north", "100", "14") }
+    expect ledger("/ledgers/2027-03") == march
+    expect balances("2027-06").last_items(4)
+      == ["0.0 0.0 ", "100.0 100.0 14.00", "200.0 200.0 14.00", "200.0 200.0 14.00"]
+  })
+}
+
 test "the manager's page and its script are served" {
   with_server(() => {
     expect anonymous().get("/").body.contains(`<script src="/screen.js">`)
