@@ -467,6 +467,26 @@ fn act_on_both(edit plain: Elevator, action: Action) {
   }
 }
 
+// Whichever month a load is put in, a bin's sheets have to list each of its loads once and in turn,
+// and every balance has to be what the bin really held at that point.
+fn expect_true_history(plain: Elevator, bin: BinId) {
+  var unlisted = plain.history(bin).reversed(), held = "0.0,0.0,"
+  for (month, _) in model.months {
+    for row in ledger("/bins/{bin.name}/ledgers/{month}") {
+      cells = row.split(',').list()
+      if cells[3].to_int() is some(listed) {
+        (number, held_after) = unlisted.pop() else panic("a load is listed twice")
+        expect listed == number
+        held = held_after
+      }
+
+      expect cells.last_items(3).join(",") == held
+    }
+  }
+
+  expect unlisted.is_empty()
+}
+
 // Checks every ticket, the bins after each action, and at the end every cell of every sheet.
 fn compare_with_model(actions: [Action]) {
   scenarios.run(main, settings: ["TIME_ZONE=America/Chicago"], () => {
@@ -478,8 +498,9 @@ fn compare_with_model(actions: [Action]) {
       expect anonymous().get("/bins").json_at("bins") == "[{views}]"
     }
 
+    for bin in BinId.all { expect_true_history(plain, bin) }
     for (month, last_day) in model.months {
-      path = "/ledgers/2027-{month.zero_pad(2)}"
+      path = "/ledgers/{month}"
       expect ledger(path) == BinId.all.flat_map(bin => plain.sheet(bin, month, last_day))
       expect ledger("/bins/north{path}") == plain.sheet(:north, month, last_day)
     }

@@ -7,15 +7,29 @@
 pub type BinId = north | north2 | south  // One name starts another, as an index has to tell apart.
 
 // The times that the clock is set to, in Chicago, where daylight saving starts on March 14.
-pub table Time | utc: Str               | local: Str            | month: Int {
-  mid_march    | "2027-03-10T18:00:00Z" | "2027-03-10 12:00:00" | 3
-  end_of_march | "2027-04-01T04:58:00Z" | "2027-03-31 23:58:00" | 3
-  april_first  | "2027-04-01T05:00:00Z" | "2027-04-01 00:00:00" | 4
-  mid_april    | "2027-04-15T17:00:00Z" | "2027-04-15 12:00:00" | 4
-  mid_june     | "2027-06-15T17:00:00Z" | "2027-06-15 12:00:00" | 6
+pub table Time | utc: Str               | local: Str {
+  long_ago     | "2001-01-15T18:00:00Z" | "2001-01-15 12:00:00"
+  mid_march    | "2027-03-10T18:00:00Z" | "2027-03-10 12:00:00"
+  end_of_march | "2027-04-01T04:58:00Z" | "2027-03-31 23:58:00"
+  april_first  | "2027-04-01T05:00:00Z" | "2027-04-01 00:00:00"
+  mid_april    | "2027-04-15T17:00:00Z" | "2027-04-15 12:00:00"
+  mid_june     | "2027-06-15T17:00:00Z" | "2027-06-15 12:00:00"
+  far_ahead    | "2099-01-15T18:00:00Z" | "2099-01-15 12:00:00"
 }
 
-pub const months: List<(Int, Int)> = [(2, 28), (3, 31), (4, 30), (5, 31), (6, 30), (7, 31)]
+fn Time.month(self) -> Text { @local.first_bytes(7) }
+
+// Every month that has one of those times, and a few that don't, each with its last day.
+pub const months: List<(Text, Int)> = [
+  ("2001-01", 31),
+  ("2027-02", 28),
+  ("2027-03", 31),
+  ("2027-04", 30),
+  ("2027-05", 31),
+  ("2027-06", 30),
+  ("2027-07", 31),
+  ("2099-01", 31),
+]
 
 // Writes a count of units with this many decimal places.
 pub fn fixed(units: Int, places: Int) -> Text {
@@ -48,6 +62,10 @@ fn Line.adjustment(self) -> Int { @dry - (@wet - @shrink) }
 
 // `readings` has the moisture of each delivery since the bin was last empty.
 pub data Held { wet: Int = 0, dry: Int = 0, moisture: Int? = none, readings: List<Int> = [] }
+
+fn Held.cells(self) -> Text {
+  "{fixed(@wet, 1)},{fixed(@dry, 1)},{percent_or(@moisture, "")}"
+}
 
 fn held_after(lines: [Line], bin: BinId) -> Held {
   var held = Held {}, water = 0, weight = 1
@@ -117,17 +135,28 @@ pub fn Elevator.view(self, bin: BinId) -> Text {
     + "\"highest_moisture\":{percent_or(held.readings.max(), "null")}}"
 }
 
-// A bin's rows in the sheet for a month of 2027.
-pub fn Elevator.sheet(self, bin: BinId, month: Int, last_day: Int) -> List<Text> {
-  var counted = List<Int>()
+// The number of each of a bin's entries, with the cells for what the bin held just after it.
+pub fn Elevator.history(self, bin: BinId) -> List<(Int, Text)> {
+  var history = List<(Int, Text)>()
   for at, line in @lines {
-    if line.bin == bin and line.time.month < month { counted.push(at) }
+    if line.bin == bin {
+      history.push((at + 1, held_after(@lines[..at + 1], bin).cells()))
+    }
   }
 
-  date = "2027-{month.zero_pad(2)}"
-  var rows: List<Text> = ["{bin.name},opening,{date}-01 00:00:00,,,,,,,,,{@balance(counted)}"]
+  history
+}
+
+// A bin's rows in the sheet for a month.
+pub fn Elevator.sheet(self, bin: BinId, month: Str, last_day: Int) -> List<Text> {
+  var counted = List<Int>()
   for at, line in @lines {
-    if line.bin != bin or line.time.month != month { continue }
+    if line.bin == bin and line.time.month() < month { counted.push(at) }
+  }
+
+  var rows: List<Text> = ["{bin.name},opening,{month}-01 00:00:00,,,,,,,,,{@balance(counted)}"]
+  for at, line in @lines {
+    if line.bin != bin or line.time.month() != month { continue }
     counted.push(at)
     percents = "{fixed(line.moisture, 2)},{fixed(line.standard, 2)},{fixed(line.factor, 4)}"
     bushels = [line.wet, line.shrink, line.adjustment(), line.dry]
@@ -138,7 +167,7 @@ pub fn Elevator.sheet(self, bin: BinId, month: Int, last_day: Int) -> List<Text>
     rows.push("{labels},{percents},{bushels},{@balance(counted)}")
   }
 
-  rows + ["{bin.name},closing,{date}-{last_day} 23:59:59,,,,,,,,,{@balance(counted)}"]
+  rows + ["{bin.name},closing,{month}-{last_day} 23:59:59,,,,,,,,,{@balance(counted)}"]
 }
 
 // The wet, dry and moisture cells for the lines at these positions.
