@@ -8,7 +8,7 @@
 2. **Who may use it?** The spec names no sign-in, so there is none. Anyone who can reach the server can record loads and change the shrink factor.
 3. **What are the standard and the factor?** The spec gives neither. There's one pair for the whole elevator, which starts at corn's usual 15.00% and 1.40% a point. Crops with different standards would need a pair for each bin.
 4. **How is a mistyped load corrected?** The spec has no corrections, so an entry can't be edited or voided.
-5. **Which month has a load that was recorded after the clock was set back?** For now, the month of its date, even if an earlier load is dated in the next month. Each month still opens where the last one closed. But the balance between those two may be one that the bin never held, and is negative if grain that came in "April" went out in "March".
+5. **Which month has a load that was recorded while the clock was wrong?** For now, the month of the loads around it, and its row shows the date that it was given. The ledger of all bins is cut into months in the order that it was recorded, wherever that leaves the fewest loads in a month that isn't their date's. A tie goes to the later month. So a load with the right date can be moved too, if as many beside it have wrong ones, and a month can change until the right dates outnumber those. The alternative is to go by each load's date alone, which gives balances that a bin never held, even negative ones.
 
 ## Rules that must always hold
 1. A withdrawal is charged at the bin's blended moisture, never at one delivery's.
@@ -20,10 +20,10 @@
 7. A load that was recorded is never lost or changed.
 8. A load is booked at its wet bushels minus its shrink, apart from the adjustments in question 1.
 9. A bin's figures change only by a recorded load, and the live screen is told of each change.
+10. A bin's sheets list each of its loads once, in the order recorded, and every balance in them is one that the bin really held.
 
 ## Other rules
 - A withdrawal takes a share of every delivery, so each is "still counted" until the bin is empty.
 - New terms apply to later loads only, both in and out. Nothing that's already booked is worked out again.
 - A load is dated when it's recorded, by the server's clock, and can't be backdated.
-- A sheet's balance adds up the loads by their dates. Its moisture is what the last of those loads to be recorded left.
 - The ledger of a month that isn't over closes on what the bin holds so far. Every bin is in every month's ledger, even a month from before it was added.

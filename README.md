@@ -56,7 +56,7 @@ That second list is also checked at each write, and no route may skip its proof.
 
 ## What's only tested
 - That the routes pass on the bin and the numbers that were sent, and write their replies correctly, with the right status and code for each refusal.
-- The spreadsheets. Every cell is compared with a plain model (src/model.tests), on generated loads over three bins and several months, with new terms, power cuts and a clock that's set back. So are the tickets and `GET /bins`.
+- The spreadsheets. Every cell is compared with a plain model (src/model.tests), on generated loads over three bins and several months, with new terms, power cuts and a clock that's set back or years ahead. So are the tickets and `GET /bins`. The same runs check that each load is listed once, and that every balance is one that its bin held.
 - That `/live` sends an event when the bins change.
 - That loads survive crashes and power cuts, that a retry is recorded once, and that two trucks can't take the same grain.
 - That over many loads, the blend stays with a model that follows each delivery separately.

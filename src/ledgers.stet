@@ -19,7 +19,11 @@ fn download_all(_: Anyone, request: Request, month: YearMonth) -> Response {
   period = Period.of(month)
   database.read(request, state => {
     var sheet = new_sheet()
-    for row in state.bins.all() { write_bin(edit sheet, state, row.key(), row.value(), period) }
+    run = period.run_in(state)
+    for row in state.bins.all() {
+      write_bin(edit sheet, state, row.key(), row.value(), period, run)
+    }
+
     sheets.download("ledger-{month}.csv", sheet)
   })
 }
@@ -28,7 +32,8 @@ fn download_one(_: Anyone, request: Request, name: Str, month: YearMonth) -> Res
   period = Period.of(month)
   database.read(request, state => {
     var sheet = new_sheet()
-    write_bin(edit sheet, state, name, error.found(state.bins.get(name)), period)
+    bin = error.found(state.bins.get(name))
+    write_bin(edit sheet, state, name, bin, period, period.run_in(state))
     sheets.download("ledger-{name}-{month}.csv", sheet)
   })
 }
@@ -46,50 +51,65 @@ fn Period.of(month: YearMonth) -> Period {
   }
 }
 
-// What some of a bin's entries come to. The moisture is what the last one to be recorded left, and
-// `last_entry` is its number, or 0 if there are none.
-data Balance { wet: Bushels, dry: Bushels, moisture: Moisture? = none, last_entry: Int = 0 }
+// The entries that are numbered from `first` up to, and not including, `end`. A sheet shows an
+// unbroken run, so that each of its balances is one that the bin really held.
+data Run { first: Int, end: Int }
 
-fn Balance.add(edit self, number: Int, entry: Entry) {
-  @wet += entry.signed(entry.load.wet)
-  @dry += entry.signed(entry.load.dry)
-
-  // If the clock was set back, a later load may already be in an earlier month.
-  if number > @last_entry {
-    @moisture = entry.moisture_after
-    @last_entry = number
-  }
+fn Period.run_in(self, state: State) -> Run {
+  Run { first: cut_at(state, @start), end: cut_at(state, @end) }
 }
 
-// This works back from what the bin holds now, so a recent month is quick however long the ledger
-// is. It goes by each entry's time, so the months add up even if the clock was once set back.
-fn balance_before(state: State, name: Str, bin: Bin, moment: Moment) -> Balance {
+// Returns the number of the first entry that counts as coming at or after `moment`, which may be
+// the next to be recorded. If the clock was once wrong, no cut may have all of the earlier dates on
+// one side. So this is the first of the cuts that leave the fewest entries on the wrong side.
+fn cut_at(state: State, moment: Moment) -> Int {
+  late = state.entries.all_by(it => it.time).from(moment).keys().sorted()
+  early_count = state.entries.size() - late.size
+
+  // A cut before an early entry would do better after it, so it's before a late one or at the end.
+  var best = state.entries.size() + 1, fewest_wrong = late.size
+  for late_before, number in reverse late {
+    early_before = number - 1 - late_before
+    wrong = late_before + (early_count - early_before)
+    if wrong <= fewest_wrong {
+      best = number
+      fewest_wrong = wrong
+    }
+  }
+
+  best
+}
+
+data Balance { wet: Bushels, dry: Bushels, moisture: Moisture? }
+
+fn Balance.add(edit self, entry: Entry) {
+  @wet += entry.signed(entry.load.wet)
+  @dry += entry.signed(entry.load.dry)
+  @moisture = entry.moisture_after
+}
+
+// What a bin held before the entry with this number. This works back from what it holds now, so a
+// recent month is quick however long the ledger is.
+fn balance_before(state: State, name: Str, bin: Bin, number: Int) -> Balance {
   var wet = Bushels(bin.stock.wet), dry = Bushels(bin.stock.dry)
-  for row in state.entries.all_by(it => it.bin_and_time).under(name).from((name, moment)) {
+  for row in state.entries.all_with_key(it => it.bin, name).reversed() {
     entry = row.value()
+    if row.key() < number { return Balance { wet, dry, moisture: entry.moisture_after } }
     wet -= entry.signed(entry.load.wet)
     dry -= entry.signed(entry.load.dry)
   }
 
-  for row in state.entries.all_with_key(it => it.bin, name).reversed() {
-    entry = row.value()
-    if entry.at < moment {
-      return Balance { wet, dry, moisture: entry.moisture_after, last_entry: row.key() }
-    }
-  }
-
-  Balance { wet, dry }
+  Balance { wet, dry, moisture: none }
 }
 
-fn write_bin(edit sheet: csv.Writer, state: State, name: Str, bin: Bin, period: Period) {
-  var balance = balance_before(state, name, bin, period.start)
+fn write_bin(edit sheet: csv.Writer, state: State, name: Str, bin: Bin, period: Period, run: Run) {
+  var balance = balance_before(state, name, bin, run.first)
   write_balance(edit sheet, name, "opening", period.zone, period.start, balance)
 
-  of_bin = state.entries.all_by(it => it.bin_and_time).under(name)
-  for number in of_bin.from((name, period.start)).before((name, period.end)).keys().sorted() {
-    entry = state.entries.get(number) else panic("an index lists only rows that exist")
-    balance.add(number, entry)
-    write_entry(edit sheet, number, entry, period.zone, balance)
+  for row in state.entries.all_with_key(it => it.bin, name).from(run.first).before(run.end) {
+    entry = row.value()
+    balance.add(entry)
+    write_entry(edit sheet, row.key(), entry, period.zone, balance)
   }
 
   write_balance(edit sheet, name, "closing", period.zone, period.end - 1s, balance)

@@ -341,8 +341,8 @@ test "the months still add up after the clock was set back" {
     set_clock("2027-03-31T23:30:00Z")
     _ = deliver("north", "200", "15")
     april = ledger("/ledgers/2027-04")
-    expect ledger("/ledgers/2027-03")[2].ends_with(",200.0,200.0,15.00")
-    expect april[0].ends_with(",200.0,200.0,15.00") and april[2].ends_with(",300.0,300.0,15.00")
+    expect ledger("/ledgers/2027-03")[1].ends_with(",0.0,0.0,")
+    expect april[0].ends_with(",0.0,0.0,") and april[3].ends_with(",300.0,300.0,15.00")
   })
 }
 
@@ -372,8 +372,9 @@ test "after the clock was set back into another month, the later one closes on t
     set_clock("2027-03-31T23:30:00Z")
     _ = deliver("north", "300", "14")
     expect holdings("north") == "400.0 400.0 13.00"
-    expect balances("2027-03") == ["0.0 0.0 ", "300.0 300.0 13.00", "300.0 300.0 13.00"]
-    expect balances("2027-04") == ["300.0 300.0 13.00", "400.0 400.0 13.00", "400.0 400.0 13.00"]
+    expect balances("2027-03") == ["0.0 0.0 ", "0.0 0.0 "]
+    expect balances("2027-04")
+      == ["0.0 0.0 ", "100.0 100.0 10.00", "400.0 400.0 13.00", "400.0 400.0 13.00"]
     expect balances("2027-05") == ["400.0 400.0 13.00", "400.0 400.0 13.00"]
   })
 }

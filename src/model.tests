@@ -63,10 +63,6 @@ fn Line.adjustment(self) -> Int { @dry - (@wet - @shrink) }
 // `readings` has the moisture of each delivery since the bin was last empty.
 pub data Held { wet: Int = 0, dry: Int = 0, moisture: Int? = none, readings: List<Int> = [] }
 
-fn Held.cells(self) -> Text {
-  "{fixed(@wet, 1)},{fixed(@dry, 1)},{percent_or(@moisture, "")}"
-}
-
 fn held_after(lines: [Line], bin: BinId) -> Held {
   var held = Held {}, water = 0, weight = 1
   for line in lines.filter(line => line.bin == bin) {
@@ -139,42 +135,44 @@ pub fn Elevator.view(self, bin: BinId) -> Text {
 pub fn Elevator.history(self, bin: BinId) -> List<(Int, Text)> {
   var history = List<(Int, Text)>()
   for at, line in @lines {
-    if line.bin == bin {
-      history.push((at + 1, held_after(@lines[..at + 1], bin).cells()))
-    }
+    if line.bin == bin { history.push((at + 1, @balance(bin, at + 1))) }
   }
 
   history
 }
 
+// How many lines count as early. It tries every count, and takes the lowest of those that put the
+// fewest lines on the wrong side.
+fn Elevator.count_early(self, is_early: fn(Line) -> Bool) -> Int {
+  wrong = List.filled_by(@lines.size + 1, count => {
+    @lines[..count].count(line => not is_early(line)) + @lines[count..].count(is_early)
+  })
+
+  wrong.find_min_by(it => it) else panic("there's always a count")
+}
+
 // A bin's rows in the sheet for a month.
 pub fn Elevator.sheet(self, bin: BinId, month: Str, last_day: Int) -> List<Text> {
-  var counted = List<Int>()
-  for at, line in @lines {
-    if line.bin == bin and line.time.month() < month { counted.push(at) }
-  }
-
-  var rows: List<Text> = ["{bin.name},opening,{month}-01 00:00:00,,,,,,,,,{@balance(counted)}"]
-  for at, line in @lines {
-    if line.bin != bin or line.time.month() != month { continue }
-    counted.push(at)
+  start = @count_early(line => line.time.month() < month)
+  end = @count_early(line => line.time.month() <= month)
+  var rows: List<Text> = ["{bin.name},opening,{month}-01 00:00:00,,,,,,,,,{@balance(bin, start)}"]
+  for at in start..end {
+    line = @lines[at]
+    if line.bin != bin { continue }
     percents = "{fixed(line.moisture, 2)},{fixed(line.standard, 2)},{fixed(line.factor, 4)}"
     bushels = [line.wet, line.shrink, line.adjustment(), line.dry]
       .map(it => fixed(line.sign * it, 1))
       .join(",")
 
     labels = "{bin.name},{line.kind()},{line.time.local},{at + 1}"
-    rows.push("{labels},{percents},{bushels},{@balance(counted)}")
+    rows.push("{labels},{percents},{bushels},{@balance(bin, at + 1)}")
   }
 
-  rows + ["{bin.name},closing,{month}-{last_day} 23:59:59,,,,,,,,,{@balance(counted)}"]
+  rows + ["{bin.name},closing,{month}-{last_day} 23:59:59,,,,,,,,,{@balance(bin, end)}"]
 }
 
-// The wet, dry and moisture cells for the lines at these positions.
-fn Elevator.balance(self, counted: [Int]) -> Text {
-  wet = counted.sum(at => @lines[at].sign * @lines[at].wet)
-  dry = counted.sum(at => @lines[at].sign * @lines[at].dry)
-  last = counted.max() else return "0.0,0.0,"
-  moisture = held_after(@lines[..last + 1], @lines[last].bin).moisture
-  "{fixed(wet, 1)},{fixed(dry, 1)},{percent_or(moisture, "")}"
+// The wet, dry and moisture cells for what a bin held after this many lines.
+fn Elevator.balance(self, bin: BinId, count: Int) -> Text {
+  held = held_after(@lines[..count], bin)
+  "{fixed(held.wet, 1)},{fixed(held.dry, 1)},{percent_or(held.moisture, "")}"
 }

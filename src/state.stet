@@ -55,12 +55,11 @@ BinIndexes is store.Indexes<Text, Bin> {
   fn add_keys(edit self, name: Text, _bin: Bin) { @lower_name.add_unique(name.lower_ascii()) }
 }
 
-// The two give a bin's entries in the same order, unless the clock was once set back.
-pub data EntryIndexes { pub bin_and_time: store.Index<(Text, Moment)>, pub bin: store.Index<Text> }
+pub data EntryIndexes { pub time: store.Index<Moment>, pub bin: store.Index<Text> }
 
 EntryIndexes is store.Indexes<Int, Entry> {
   fn add_keys(edit self, _number: Int, entry: Entry) {
-    @bin_and_time.add((entry.bin, entry.at))
+    @time.add(entry.at)
     @bin.add(entry.bin)
   }
 }
