@@ -31,6 +31,43 @@ async function post(path, body) {
 const deliver = (bin, wet_bushels, moisture) => post(`/bins/${bin}/deliveries`, { wet_bushels, moisture });
 const withdraw = (bin, wet_bushels) => post(`/bins/${bin}/withdrawals`, { wet_bushels });
 
+// The page's requests that the server has yet to answer.
+const unanswered = new Set();
+
+// The page's timers run only when the test moves this clock. So a figure that appears while it's
+// still was brought by an event.
+const clock = {
+  now: 0,
+  timers: new Set(),
+
+  setTimeout(run, ms) {
+    const timer = { run, at: clock.now + ms };
+    clock.timers.add(timer);
+    return timer;
+  },
+
+  clearTimeout: timer => clock.timers.delete(timer),
+
+  timeoutSignal(ms) {
+    const controller = new AbortController();
+    clock.setTimeout(() => controller.abort(), ms);
+    return controller.signal;
+  },
+
+  // No time passes while the server is answering, however slow this machine is.
+  async advance(ms) {
+    const end = clock.now + ms;
+    for (;;) {
+      do await sleep(1); while (unanswered.size > 0);
+      const [next] = [...clock.timers].sort((a, b) => a.at - b.at);
+      clock.now = Math.min(next?.at ?? end, end);
+      if (next?.at !== clock.now) return;
+      clock.timers.delete(next);
+      next.run();
+    }
+  },
+};
+
 // Unlike a browser's, this never reconnects by itself, since the page can't count on that.
 class EventSource extends EventTarget {
   static CLOSED = 2;
@@ -39,7 +76,9 @@ class EventSource extends EventTarget {
 
   constructor(path) {
     super();
+    unanswered.add(this);
     this.#read(path).catch(() => {}).then(() => {
+      unanswered.delete(this);
       if (this.readyState !== EventSource.CLOSED) this.onerror?.();
     });
   }
@@ -53,6 +92,7 @@ class EventSource extends EventTarget {
 
       // A browser drops an event that has no data line.
       for (const event of events.filter(event => /^data/m.test(event))) {
+        unanswered.delete(this);
         this.dispatchEvent(new Event(event.match(/^event: ?(.*)$/m)?.[1] ?? "message"));
       }
     }
@@ -61,6 +101,17 @@ class EventSource extends EventTarget {
   close() {
     this.readyState = EventSource.CLOSED;
     this.#stop.abort();
+  }
+}
+
+async function fetchWhole(path, options) {
+  const request = Symbol(path);
+  unanswered.add(request);
+  try {
+    const reply = await fetch(address(path), options);
+    return new Response(await reply.text(), { status: reply.status });
+  } finally {
+    unanswered.delete(request);
   }
 }
 
@@ -97,9 +148,10 @@ async function openPage() {
 
   const script = await (await fetch(address(all(/<script src="(.*?)"/g)[0]))).text();
   vm.runInNewContext(script, {
-    AbortSignal,
+    AbortSignal: { timeout: clock.timeoutSignal },
     EventSource,
-    setTimeout,
+    setTimeout: clock.setTimeout,
+    clearTimeout: clock.clearTimeout,
     window: { open: path => page.opened.push(path) },
     document: {
       body: { classList: { toggle: (name, isOn) => classes[isOn ? "add" : "delete"](name) } },
@@ -107,7 +159,7 @@ async function openPage() {
       getElementById: id => elements.get(id) ?? null,
     },
     async fetch(path, options) {
-      const reply = await fetch(address(path), options);
+      const reply = await fetchWhole(path, options);
       const change = page.onNextReply ?? (reply => reply);
       page.onNextReply = null;
       return change(reply);
@@ -172,16 +224,18 @@ await shows("16.50%", "2,923.0", "3,000.0", "a slow answer doesn't replace a new
 page.onNextReply = () => new Response("{}", { status: 503 });
 await withdraw("bin-10", 1000);
 await becomes(page.status, stale, "a failed read marks the figures as stale");
+await clock.advance(2000);
 await shows("16.50%", "1,944.0", "2,000.0", "the page tries again after a failed read");
 assert.deepEqual(page.status(), live);
 
 // The server stays down for longer than the page waits, so its first retry fails too.
 await killServer();
 await becomes(page.status, stale, "a lost server marks the figures as stale");
-await sleep(2500);
+await clock.advance(2500);
 assert.deepEqual(page.status(), stale);
 await startServer();
 await deliver("bin-10", 2000, 0);
+await clock.advance(2000);
 await shows("8.25%", "3,944.0", "4,000.0", "the page catches up after a restart");
 assert.deepEqual(page.status(), live);
 await withdraw("bin-10", 4000);
