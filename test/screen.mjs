@@ -71,15 +71,18 @@ const clock = {
 // Unlike a browser's, this never reconnects by itself, since the page can't count on that.
 class EventSource extends EventTarget {
   static CLOSED = 2;
+  static open = new Set();
   readyState = 1;
+  isSilent = false; // A silent stream passes on no events, and doesn't say that it has ended.
   #stop = new AbortController();
 
   constructor(path) {
     super();
+    EventSource.open.add(this);
     unanswered.add(this);
     this.#read(path).catch(() => {}).then(() => {
       unanswered.delete(this);
-      if (this.readyState !== EventSource.CLOSED) this.onerror?.();
+      if (this.readyState !== EventSource.CLOSED && !this.isSilent) this.onerror?.();
     });
   }
 
@@ -93,12 +96,14 @@ class EventSource extends EventTarget {
       // A browser drops an event that has no data line.
       for (const event of events.filter(event => /^data/m.test(event))) {
         unanswered.delete(this);
+        if (this.isSilent) continue;
         this.dispatchEvent(new Event(event.match(/^event: ?(.*)$/m)?.[1] ?? "message"));
       }
     }
   }
 
   close() {
+    EventSource.open.delete(this);
     this.readyState = EventSource.CLOSED;
     this.#stop.abort();
   }
@@ -240,6 +245,17 @@ await shows("8.25%", "3,944.0", "4,000.0", "the page catches up after a restart"
 assert.deepEqual(page.status(), live);
 await withdraw("bin-10", 4000);
 await shows("empty", "0.0", "0.0", "the page goes on refreshing after a restart");
+
+// A server that loses power closes nothing, so the page's stream just goes silent.
+for (const stream of EventSource.open) stream.isSilent = true;
+await killServer();
+await clock.advance(30_000);
+assert.deepEqual(page.status(), stale, "a silent server marks the figures as stale");
+await startServer();
+await deliver("bin-10", 100, 15);
+await clock.advance(2000);
+await shows("15.00%", "100.0", "100.0", "the page catches up after a silent restart");
+assert.deepEqual(page.status(), live);
 
 page.submit("2027-01");
 assert.deepEqual(page.opened, ["/ledgers/2027-01"]);
