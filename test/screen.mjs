@@ -4,6 +4,7 @@ import assert from "node:assert/strict";
 import { spawn } from "node:child_process";
 import { once } from "node:events";
 import { setTimeout as sleep } from "node:timers/promises";
+import { isDeepStrictEqual } from "node:util";
 import vm from "node:vm";
 
 const address = path => new URL(path, process.env.URL);
@@ -33,6 +34,10 @@ const withdraw = (bin, wet_bushels) => post(`/bins/${bin}/withdrawals`, { wet_bu
 
 // The page's requests that the server has yet to answer.
 const unanswered = new Set();
+
+// What becomes of the page's new requests: they work, they fail, or nothing is ever heard of them.
+const fates = ["works", "fails", "silent"];
+const network = { newStreams: "works", reads: "works" };
 
 // The page's timers run only when the test moves this clock. So a figure that appears while it's
 // still was brought by an event.
@@ -79,6 +84,7 @@ class EventSource extends EventTarget {
   constructor(path) {
     super();
     EventSource.open.add(this);
+    this.isSilent = network.newStreams === "silent";
     unanswered.add(this);
     this.#read(path).catch(() => {}).then(() => {
       unanswered.delete(this);
@@ -87,6 +93,7 @@ class EventSource extends EventTarget {
   }
 
   async #read(path) {
+    if (network.newStreams === "fails") throw new Error("the stream was refused");
     const response = await fetch(address(path), { signal: this.#stop.signal });
     let unread = "";
     for await (const text of response.body.pipeThrough(new TextDecoderStream())) {
@@ -102,6 +109,11 @@ class EventSource extends EventTarget {
     }
   }
 
+  suffer(fate) {
+    if (fate === "silent") this.isSilent = true;
+    if (fate === "fails") this.#stop.abort();
+  }
+
   close() {
     EventSource.open.delete(this);
     this.readyState = EventSource.CLOSED;
@@ -110,6 +122,10 @@ class EventSource extends EventTarget {
 }
 
 async function fetchWhole(path, options) {
+  if (network.reads === "silent") await new Promise(done => options.signal?.addEventListener("abort", done));
+  options.signal?.throwIfAborted();
+  if (network.reads === "fails") throw new Error("the read was refused");
+
   const request = Symbol(path);
   unanswered.add(request);
   try {
@@ -247,7 +263,7 @@ await withdraw("bin-10", 4000);
 await shows("empty", "0.0", "0.0", "the page goes on refreshing after a restart");
 
 // A server that loses power closes nothing, so the page's stream just goes silent.
-for (const stream of EventSource.open) stream.isSilent = true;
+for (const stream of EventSource.open) stream.suffer("silent");
 await killServer();
 await clock.advance(30_000);
 assert.deepEqual(page.status(), stale, "a silent server marks the figures as stale");
@@ -256,6 +272,46 @@ await deliver("bin-10", 100, 15);
 await clock.advance(2000);
 await shows("15.00%", "100.0", "100.0", "the page catches up after a silent restart");
 assert.deepEqual(page.status(), live);
+
+// Whatever the network does and whenever it starts, a load can't be missing from a "Live" page for
+// over half a minute. Once the network is back, the page catches up and hears of loads at once.
+let held = 100;
+const trueRow = () => row("bin-10", "15.00%", held.toFixed(1), held.toFixed(1));
+const isHonest = () => isDeepStrictEqual(page.status(), stale) || isDeepStrictEqual(lastRow(), trueRow());
+const faults = fates.flatMap(openStream => fates.flatMap(newStreams => fates.flatMap(reads =>
+  [0, 7000, 14_000].map(quietFor => ({ openStream, newStreams, reads, quietFor })))));
+
+async function deliverOne() {
+  // The clock waits for the event that this sends.
+  for (const stream of EventSource.open) if (!stream.isSilent) unanswered.add(stream);
+  await deliver("bin-10", 1, 15);
+  held += 1;
+}
+
+for (const fault of faults) {
+  const why = JSON.stringify(fault);
+  await clock.advance(fault.quietFor);
+  Object.assign(network, { newStreams: fault.newStreams, reads: fault.reads });
+  for (const stream of EventSource.open) stream.suffer(fault.openStream);
+  await deliverOne();
+  await clock.advance(30_000);
+  for (let second = 0; second < 20; second++) {
+    await becomes(isHonest, true, `old figures aren't shown as "Live": ${why}`);
+    await clock.advance(1000);
+  }
+
+  Object.assign(network, { newStreams: "works", reads: "works" });
+  await clock.advance(30_000);
+  assert.deepEqual([lastRow(), page.status()], [trueRow(), live], `the page catches up: ${why}`);
+  await deliverOne();
+  await becomes(lastRow, trueRow(), `the page hears of loads again: ${why}`);
+  assert.equal(EventSource.open.size, 1, `the page keeps one stream: ${why}`);
+}
+
+for (let second = 0; second < 300; second++) {
+  await clock.advance(1000);
+  assert.deepEqual(page.status(), live, "a day with no loads isn't taken for a lost server");
+}
 
 page.submit("2027-01");
 assert.deepEqual(page.opened, ["/ledgers/2027-01"]);
