@@ -21,6 +21,7 @@
 8. A load is booked at its wet bushels minus its shrink, apart from the adjustments in question 1.
 9. A bin's figures change only by a recorded load, and the live screen is told of each change.
 10. A bin's sheets list each of its loads once, in the order recorded, and every balance in them is one that the bin really held.
+11. The screen doesn't show figures as "Live" for over half a minute after it last read them.
 
 ## Other rules
 - A withdrawal takes a share of every delivery, so each is "still counted" until the bin is empty.

@@ -27,7 +27,7 @@ The bin blends to 17.00%, which is two points above standard. At 1.4% a point, t
 | `GET /bins`, `GET /bins/:name` | Wet and dry bushels, and the blended, lowest and highest moisture |
 | `POST /bins/:name/deliveries` | Records `wet_bushels` at `moisture`, and returns the ticket |
 | `POST /bins/:name/withdrawals` | Records `wet_bushels` going out, as weighed, and returns the ticket |
-| `GET /live` | Server-sent `changed` events: one at once, and more as bins change. Read `GET /bins` at each |
+| `GET /live` | Server-sent `changed` events: one at once, and more as bins change. Read `GET /bins` at each. A quiet stream gets a comment every 15 seconds |
 | `GET /ledgers/2027-01`, `GET /bins/:name/ledgers/2027-01` | A month as CSV, with opening and closing balances. Withdrawals are negative |
 | `GET /terms`, `PUT /terms` | The `standard_moisture`, and the `shrink_factor` in percent for each point above it |
 | `GET /healthz` | Whether the server is up |
@@ -60,6 +60,6 @@ That second list is also checked at each write, and no route may skip its proof.
 - That `/live` sends an event when the bins change.
 - That loads survive crashes and power cuts, that a retry is recorded once, and that two trucks can't take the same grain.
 - That over many loads, the blend stays with a model that follows each delivery separately.
-- That the manager's page puts each figure under its heading, refreshes, says when it has lost the server, catches up, and asks for the chosen month's ledger. test/screen.sh runs its script against the built server, with a stand-in for the browser. It needs `nodejs`, and is reported as skipped without it.
+- That the manager's page puts each figure under its heading, refreshes, says within half a minute when it has lost the server, even if the connection only goes silent, catches up, and asks for the chosen month's ledger. test/screen.sh runs its script against the built server, with a stand-in for the browser. It needs `nodejs`, and is reported as skipped without it.
 
-Nothing tests the page in a real browser, or on a connection that goes silent without closing.
+Nothing tests the page in a real browser.

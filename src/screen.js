@@ -22,26 +22,37 @@ async function readBins() {
   return (await response.json()).bins.sort((a, b) => byName.compare(a.name, b.name));
 }
 
+// A connection can die without closing, and a script can't see the server's pings. So a stream
+// that has brought nothing for this long is replaced, and a new one has this long to bring figures.
+const patienceMs = 15000;
+
 function connect() {
   const events = new EventSource("/live");
-  const isClosed = () => events.readyState === EventSource.CLOSED;
-  let hasRetried = false;
+  let isOver = false;
+  let deadline = setTimeout(retry, patienceMs);
+
+  function close() {
+    isOver = true;
+    clearTimeout(deadline);
+    events.close();
+  }
 
   // A browser stops retrying after an error status, so this retries by itself.
   function retry() {
-    if (hasRetried) return;
-    hasRetried = true;
-    events.close();
+    if (isOver) return;
+    close();
     showStatus(false);
     setTimeout(connect, 2000);
   }
 
   async function refresh() {
-    if (isClosed()) return;
+    if (isOver) return;
     const bins = await readBins();
-    if (isClosed()) return;
+    if (isOver) return;
     document.getElementById("bins").replaceChildren(...bins.map(rowFor));
     showStatus(true);
+    clearTimeout(deadline);
+    deadline = setTimeout(() => { close(); connect(); }, patienceMs);
   }
 
   // Reads take turns, so that a slow answer can't replace a newer one.
