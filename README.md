@@ -40,8 +40,8 @@ A load is refused with 409 `not_enough_grain`, `not_enough_dry_bushels` or `bin_
 Of one load:
 - A load at or below standard moisture shrinks by zero. A wetter one shrinks by the factor for each point above it, to the nearest tenth of a bushel, and wetter grain never shrinks less.
 - A withdrawal is charged at its bin's blended moisture, and leaves the blend of what remains as it was. The charge is adjusted only to empty the bin, or to keep it from showing more dry bushels than wet ones (NOTES.md, question 1). It's never more than the load's wet bushels.
-- A delivery is refused only as too wet, or else for overfilling its bin. A withdrawal is refused only as more than the bin holds, or else as too wet, or else because it leaves some grain and is charged more dry bushels than the bin has. The first reason that applies is the one given.
-- Any other load for a bin that exists is accepted. It's booked in that bin with the numbers that the route passes on, and its ticket has the figures that were stored.
+- A delivery is refused only as too wet, or else for taking its bin past 100 million bushels. A withdrawal is refused only as more than the bin holds, or else as too wet, or else because it leaves some grain and is charged more dry bushels than the bin has. The first reason that applies is the one given.
+- Any other load for a bin that exists is accepted. It's booked in that bin as a new entry, with the numbers that the route passes on, and its ticket has the figures that were stored.
 - A delivery is weighted into the blend by its wet bushels, and never moves the blend away from its own moisture, or past it. The blend lies between the lowest and highest moisture delivered since the bin was last empty.
 - A bin's dry bushels are never negative, and never more than its wet ones.
 

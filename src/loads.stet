@@ -36,6 +36,9 @@ fn book_delivery(edit state: State, name: Str, delivery: Delivery, at: Moment) -
       and result.moisture == delivery.moisture
   }
 
+  // **No lost load.** The ticket is for a new entry, even if an earlier one looks just the same.
+  claim if succeeds { not (old state).entries.has(result.entry) }
+
   claim state.bins.differs_only_at(old state.bins, name) and state.terms == old state.terms
 
   var bin = error.found(state.bins.get(name))
@@ -66,6 +69,8 @@ fn book_withdrawal(edit state: State, name: Str, wet: Load, at: Moment) -> Ticke
   claim if succeeds {
     is_on_record(result, state, name) and result.kind is :withdrawal and result.wet_bushels == wet
   }
+
+  claim if succeeds { not (old state).entries.has(result.entry) }
 
   claim state.bins.differs_only_at(old state.bins, name) and state.terms == old state.terms
 

@@ -40,7 +40,7 @@ pub fn Stock.deliver(edit self, terms: Terms, wet: Load, moisture: Moisture) -> 
   // **Refused for the true reason,** and accepted if there's none.
   claim if is_too_wet(terms, moisture) {
     fails Refusal.too_wet
-  } else if old @wet + wet > max_bushels {
+  } else if old @wet + wet > 100_000_000 {
     fails Refusal.bin_full
   } else {
     succeeds
