@@ -3,12 +3,15 @@
 ## Open questions for the owner
 1. **What happens to the bushels that blending gains?** Grain below standard moisture is booked with no gain, but it does lower the blend. 1,000 bushels at 10% and 1,000 at 20% are booked as 1,930 dry, yet blend to 15%, where nothing shrinks. So charging all 2,000 at the blend would take more than the bin has. Rounding, and a change of the shrink factor, open the same kind of gap in either direction. For now the gap is settled at the bottom of the bin, and shown in the entry's `adjustment`:
    - The withdrawal that takes the last wet bushel takes exactly the dry bushels that are left.
-   - Any other is refused if its charge is more than the dry bushels left, so the last of such a bin has to be entered as one withdrawal.
+   - Any other is refused if its charge is more than the dry bushels left, so the last of such a bin has to be entered as one withdrawal. That can be several trucks. With 100,000 bushels at 13% and 100,000 at 17%, a 950-bushel truck is refused while 3,350 are still in the bin.
    - One that would leave more dry bushels than wet ones is charged the excess too.
+
+   The alternative is to book the gain as an entry of its own. No truck would be refused for it, but a bin's dry bushels would no longer be just its deliveries' minus its withdrawals'.
 2. **Who may use it?** The spec names no sign-in, so there is none. Anyone who can reach the server can record loads and change the shrink factor.
 3. **What are the standard and the factor?** The spec gives neither. There's one pair for the whole elevator, which starts at corn's usual 15.00% and 1.40% a point. Crops with different standards would need a pair for each bin.
 4. **How is a mistyped load corrected?** The spec has no corrections, so an entry can't be edited or voided.
 5. **Which month has a load that was recorded while the clock was wrong?** For now, the month of the loads around it, and its row shows the date that it was given. The ledger of all bins is cut into months in the order that it was recorded, wherever that leaves the fewest loads in a month that isn't their date's. A tie goes to the later month. So a load with the right date can be moved too, if as many beside it have wrong ones, and a month can change until the right dates outnumber those. The alternative is to go by each load's date alone, which gives balances that a bin never held, even negative ones.
+6. **Will any bin be named like a date, such as `Dec27` or `MAR1`?** A sheet has such a name as it is, so a spreadsheet may show it as a date. The alternative is a `'` before every name that has both letters and digits, which Excel would show, as in `'bin-1`.
 
 ## Rules that must always hold
 1. A withdrawal is charged at the bin's blended moisture, never at one delivery's.
@@ -28,3 +31,6 @@
 - New terms apply to later loads only, both in and out. Nothing that's already booked is worked out again.
 - A load is dated when it's recorded, by the server's clock, and can't be backdated.
 - The ledger of a month that isn't over closes on what the bin holds so far. Every bin is in every month's ledger, even a month from before it was added.
+- Months are cut by the `TIME_ZONE` that's set when a sheet is downloaded, so changing it changes past months too.
+- In a sheet, a bin's name has a `'` before it if a spreadsheet would take it for a number or a formula, as with `007`, `1-2` or `-A1`.
+- An idempotency key stands for one request from one address, so loads in and out can't share ticket numbers. Another load under a used key gets 409 `key_reused`, and a retry from another address gets 409 `unsure`. Neither is recorded.
