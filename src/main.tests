@@ -125,6 +125,37 @@ test "a bin that blended dry grain with wet is settled as it's emptied" {
   })
 }
 
+// A ticket's moisture, shrink, adjustment and dry bushels, or else why the load was refused.
+fn charge(reply: Reply) -> Text {
+  if reply.status() != 201 { return refusal(reply) }
+  fields: List<Text> = ["moisture", "shrink_bushels", "adjustment", "dry_bushels"]
+  fields.map(field => reply.json_at(field)).join(" ")
+}
+
+// Blends 200,000 bushels in north, and loads out every truck that its dry bushels cover in full.
+fn blend_and_load_out_north() {
+  _ = add_bin("north")
+  _ = deliver("north", "100000", "13")
+  _ = deliver("north", "100000", "17")
+  expect holdings("north") == "200000.0 197200.0 15.00"
+  for _ in 0..207 {
+    expect charge(withdraw("north", "950")) == "15.00 0.0 0.0 950.0"
+  }
+}
+
+test "a truck is recorded while its grain is in the bin, though the dry bushels run out" {
+  with_server(() => {
+    blend_and_load_out_north()
+    expect charge(withdraw("north", "950")) == "15.00 0.0 -400.0 550.0"
+
+    left = `{"name":"north","wet_bushels":2400.0,"dry_bushels":0.0,"moisture":15.00,"lowest_moisture":13.00,"highest_moisture":17.00}`
+    expect anonymous().get("/bins/north").body == left
+    kill()
+    start([])
+    expect anonymous().get("/bins/north").body == left
+  })
+}
+
 test "when two trucks want the same grain while a third delivers, only one gets it" {
   with_server(() => {
     fill_north()
