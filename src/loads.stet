@@ -62,9 +62,9 @@ fn book_withdrawal(edit state: State, name: Str, wet: Load, at: Moment) -> Ticke
   // **A fair withdrawal is accepted,** and it's booked as it was sent, in the bin that was named.
   claim succeeds
     == ((old state).bins.row(name) is some(bin)
+      and wet <= bin.stock.wet
       and bin.stock.moisture() is some(moisture)
-      and state.terms.shrink(wet, moisture) is some(lost)
-      and (wet == bin.stock.wet or (wet < bin.stock.wet and wet - lost <= bin.stock.dry)))
+      and not shrink.is_too_wet(state.terms, moisture))
 
   claim if succeeds {
     is_on_record(result, state, name) and result.kind is :withdrawal and result.wet_bushels == wet

@@ -101,10 +101,8 @@ pub fn Elevator.withdraw(edit self, bin: BinId, wet: Int) -> Text {
   if wet > held.wet { return "409 not_enough_grain" }
   blend = held.moisture else panic("a bin with grain has a moisture")
   var line = @line(bin, -1, wet, blend) else return "422 too_wet"
-  if wet == held.wet { line.dry = held.dry }
-  if line.dry > held.dry { return "409 not_enough_dry_bushels" }
-  excess = (held.dry - line.dry) - (held.wet - wet)
-  if excess > 0 { line.dry += excess }
+  while held.dry - line.dry < 0 { line.dry -= 1 }
+  while held.dry - line.dry > held.wet - wet { line.dry += 1 }
   @book(line)
 }
 

@@ -81,14 +81,13 @@ pub fn Stock.deliver(edit self, terms: Terms, wet: Load, moisture: Moisture) -> 
 pub fn Stock.withdraw(edit self, terms: Terms, wet: Load) -> Movement {
   claim never panics
 
-  // **No overdraft.** More than the bin holds is refused, and less is refused only for its charge.
-  claim if wet > old @wet { fails Refusal.not_enough_wet }
-  claim if wet <= old @wet and (old self).moisture() is some(moisture) {
-    match terms.shrink(wet, moisture) {
-      some(shrink) if wet < old @wet and wet - shrink > old @dry => fails Refusal.not_enough_dry
-      some(_) => succeeds
-      none => fails Refusal.too_wet
-    }
+  // **No overdraft, and no truck turned away.** The bin's dry bushels have no say in a refusal.
+  claim if wet > old @wet {
+    fails Refusal.not_enough_wet
+  } else if (old self).moisture() is some(moisture) and is_too_wet(terms, moisture) {
+    fails Refusal.too_wet
+  } else {
+    succeeds
   }
 
   claim if fails { identical(self, old self) }
@@ -102,9 +101,14 @@ pub fn Stock.withdraw(edit self, terms: Terms, wet: Load) -> Movement {
       and @dry == old @dry - result.dry
   }
 
-  // The charge is adjusted only to empty the bin, or by the least that keeps `dry` within `wet`.
-  claim if succeeds and @wet > 0 {
-    result.dry == wet - result.shrink or (result.dry > wet - result.shrink and @dry == @wet)
+  // **The least adjustment.** Of all the charges that would leave the dry bushels between zero and
+  // the wet ones, none is nearer to the load's own dry weight.
+  claim if succeeds {
+    every charge: Amount {
+      if 0 <= old @dry - charge <= @wet {
+        (result.dry - (wet - result.shrink)).abs() <= (charge - (wet - result.shrink)).abs()
+      }
+    }
   }
 
   // **No overcharge.** Not even an adjustment takes more dry bushels than the load weighed.

@@ -70,12 +70,7 @@ test "the blend matches a model that follows every delivery" (steps: List<Step>)
       load =
         Load.of(if step is :withdraw(some_of_it) { Bushels(some_of_it) } else { wet }) else continue
       taken = stock.withdraw(usual_terms, load) catch e {
-        expect if e is :not_enough_wet {
-          load > wet
-        } else {
-          e is :not_enough_dry and dry < load < wet
-        }
-
+        expect e is :not_enough_wet and load > wet
         continue
       }
 
