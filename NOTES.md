@@ -1,12 +1,6 @@
 # Notes
 
 ## Open questions for the owner
-1. **What happens to the bushels that blending gains?** Grain below standard moisture is booked with no gain, but it does lower the blend. 1,000 bushels at 10% and 1,000 at 20% are booked as 1,930 dry, yet blend to 15%, where nothing shrinks. So charging all 2,000 at the blend would take more than the bin has. Rounding, and a change of the shrink factor, open the same kind of gap in either direction. For now the gap is settled at the bottom of the bin, and shown in the entry's `adjustment`:
-   - The withdrawal that takes the last wet bushel takes exactly the dry bushels that are left.
-   - Any other is refused if its charge is more than the dry bushels left, so the last of such a bin has to be entered as one withdrawal. That can be several trucks. With 100,000 bushels at 13% and 100,000 at 17%, a 950-bushel truck is refused while 3,350 are still in the bin.
-   - One that would leave more dry bushels than wet ones is charged the excess too.
-
-   The alternative is to book the gain as an entry of its own. No truck would be refused for it, but a bin's dry bushels would no longer be just its deliveries' minus its withdrawals'.
 2. **Who may use it?** The spec names no sign-in, so there is none. Anyone who can reach the server can record loads and change the shrink factor.
 3. **What are the standard and the factor?** The spec gives neither. There's one pair for the whole elevator, which starts at corn's usual 15.00% and 1.40% a point. Crops with different standards would need a pair for each bin.
 4. **How is a mistyped load corrected?** The spec has no corrections, so an entry can't be edited or voided.
@@ -17,17 +11,19 @@
 1. A withdrawal is charged at the bin's blended moisture, never at one delivery's.
 2. A load at or below standard moisture shrinks by zero.
 3. A bin's dry bushels equal its deliveries' dry bushels minus its withdrawals'.
-4. Nobody takes more from a bin than it holds.
+4. Nobody takes more wet bushels than a bin holds, and a truck whose wet bushels are in the bin is never refused for want of dry ones.
 5. The blended moisture lies between the lowest and highest moisture of the grain still counted in the bin.
-6. A bin never shows more dry bushels than wet ones, so an empty bin shows none.
+6. A bin's dry bushels lie between zero and its wet ones, so an empty bin shows none.
 7. A load that was recorded is never lost or changed.
-8. A load is booked at its wet bushels minus its shrink, apart from the adjustments in question 1.
+8. A load is booked at its wet bushels minus its shrink. Only a withdrawal is adjusted, and by no more than rule 6 requires.
 9. A bin's figures change only by a recorded load, and the live screen is told of each change.
 10. A bin's sheets list each of its loads once, in the order recorded, and every balance in them is one that the bin really held.
 11. The screen doesn't show figures as "Live" for over half a minute after it last read them.
 
 ## Other rules
 - A withdrawal takes a share of every delivery, so each is "still counted" until the bin is empty.
+- A bin that has wet bushels and shows 0.0 dry isn't empty. It keeps its blend and its lowest and highest moisture. Nothing is owed, so a later delivery is credited in full.
+- What blending gains is never booked as an entry of its own.
 - New terms apply to later loads only, both in and out. Nothing that's already booked is worked out again.
 - A load is dated when it's recorded, by the server's clock, and can't be backdated.
 - The ledger of a month that isn't over closes on what the bin holds so far. Every bin is in every month's ledger, even a month from before it was added.

@@ -21,6 +21,10 @@ The manager's screen is at http://127.0.0.1:8080/. Add a bin, weigh in two truck
 
 The bin blends to 17.00%, which is two points above standard. At 1.4% a point, the 500 bushels that go out are charged as 486.0 dry, which leaves 3,402.0.
 
+Grain that's drier than standard earns no extra bushels coming in, but it does lower the blend, so a blended bin can run out of dry bushels before it runs out of grain, and its last trucks then carry an `adjustment` that stops the bin at 0.0 dry. A truck's own dry weight is always its wet bushels minus its shrink, and its `dry_bushels` are what the bin was charged, which may be 0.0.
+
+Rounding or new terms can call for an adjustment too, and it goes the other way if the bin would be left with more dry bushels than wet ones. On a ticket, a negative adjustment lowers the charge. A sheet reverses all of a withdrawal's signs.
+
 | Route | What it does |
 |-|-|
 | `POST /bins` | Adds a bin, up to 1,000. Its `name` is up to 40 letters, digits, `-` or `_` |
@@ -34,20 +38,20 @@ The bin blends to 17.00%, which is two points above standard. At 1.4% a point, t
 
 Bushels have one decimal place, moisture two and the factor four, and finer numbers are refused. Results are rounded to the nearest, with a half going up. Send a load with an `Idempotency-Key` header, such as its scale ticket's number, and a retry within a day won't record it twice.
 
-A load is refused with 409 `not_enough_grain`, `not_enough_dry_bushels` or `bin_full` (past 100 million bushels), or with 422 `too_wet` if it would shrink by more than its size.
+A load is refused with 409 `not_enough_grain` (more than the bin's wet bushels) or `bin_full` (past 100 million bushels), or with 422 `too_wet` if it would shrink by more than its size.
 
 ## What's proved
 Of one load:
 - A load at or below standard moisture shrinks by zero. A wetter one shrinks by the factor for each point above it, to the nearest tenth of a bushel, and wetter grain never shrinks less.
-- A withdrawal is charged at its bin's blended moisture, and leaves the blend of what remains as it was. The charge is adjusted only to empty the bin, or to keep it from showing more dry bushels than wet ones (NOTES.md, question 1). It's never more than the load's wet bushels.
-- A delivery is refused only as too wet, or else for taking its bin past 100 million bushels. A withdrawal is refused only as more than the bin holds, or else as too wet, or else because it leaves some grain and is charged more dry bushels than the bin has. The first reason that applies is the one given.
+- A withdrawal is charged at its bin's blended moisture, and leaves the blend of what remains as it was. The charge is its wet bushels minus its shrink, moved by the least that leaves the bin's dry bushels between zero and the wet ones that remain. It's never negative, and never more than the load's wet bushels.
+- A delivery is refused only as too wet, or else for taking its bin past 100 million bushels. A withdrawal is refused only as more than the bin's wet bushels, or else as too wet, and so never for want of dry bushels. The first reason that applies is the one given.
 - Any other load for a bin that exists is accepted. It's booked in that bin as a new entry, with the numbers that the route passes on, and its ticket has the figures that were stored.
 - A delivery is weighted into the blend by its wet bushels, and never moves the blend away from its own moisture, or past it. The blend lies between the lowest and highest moisture delivered since the bin was last empty.
 - A bin's dry bushels are never negative, and never more than its wet ones.
 
 Of every route, including any that's added later:
 - A bin's dry and wet bushels stay equal to its deliveries' minus its withdrawals'.
-- A load is shrunk by the terms in force, and a withdrawal at its bin's blend. Its dry bushels are its wet ones minus that shrink, apart from the two adjustments above.
+- A load is shrunk by the terms in force, and a withdrawal at its bin's blend. Its dry bushels are its wet ones minus that shrink, apart from a withdrawal's least adjustment, as above.
 - A bin's blend and its lowest and highest moisture change only with an entry, and as that load requires. The entry notes the moisture that it left.
 - Entries are numbered in turn and dated when they're recorded. None is edited or removed, and no bin is removed.
 - Each change to a bin raises the number that `/live` watches.

@@ -149,9 +149,5 @@ fn error_for(refusal: Refusal) -> error.Error {
     :bin_full =>
       error.conflict("That's more than a bin can be recorded as holding.", code: "bin_full")
     :not_enough_wet => error.conflict("The bin doesn't hold that much.", code: "not_enough_grain")
-    :not_enough_dry => error.conflict(
-      "The bin doesn't hold that many dry bushels. To empty it, withdraw all of its wet bushels at once.",
-      code: "not_enough_dry_bushels",
-    )
   }
 }

@@ -119,9 +119,19 @@ test "a bin that blended dry grain with wet is settled as it's emptied" {
     _ = add_bin("north")
     _ = deliver("north", "1000", "10")
     _ = deliver("north", "1000", "20")
-    expect withdraw("north", "1930.1").text_at("error") == "not_enough_dry_bushels"
     expect withdraw("north", "2000").json_at("adjustment") == "-70.0"
     expect holdings("north") == "0.0 0.0 null"
+  })
+}
+
+test "a tenth past a bin's dry bushels is adjusted by a tenth, however large the bin is" {
+  (half, wet, left) = each(("1000", "1930.1", "69.9"), ("50000000", "96500000.1", "3499999.9"))
+  with_server(() => {
+    _ = add_bin("north")
+    _ = deliver("north", half, "10")
+    _ = deliver("north", half, "20")
+    expect withdraw("north", wet).json_at("adjustment") == "-0.1"
+    expect holdings("north") == "{left} 0.0 15.00"
   })
 }
 
@@ -230,7 +240,6 @@ test "each refusal has its own status and code, and leaves no trace" {
     _ = deliver("north", "50000000", "20")
     expect refusal(deliver("north", "0.1", "15")) == "409 bin_full"
     expect refusal(deliver("north", "0.1", "86.43")) == "422 too_wet"
-    expect refusal(withdraw("north", "96500000.1")) == "409 not_enough_dry_bushels"
     expect withdraw("north", "1").int_at("entry") == 3
 
     _ = anonymous().put("/terms", `{"standard_moisture":1.5,"shrink_factor":14}`)

@@ -195,12 +195,14 @@ fn is_blended_by(entry: Entry, held: Stock, left: Stock) -> Bool {
 }
 
 // Whether an entry's dry bushels are right, given the stock that it `left` in its bin. A withdrawal
-// may be adjusted only as NOTES.md says in question 1. The totals then fix by how much.
+// may be lowered only to leave no dry bushels, and raised only to leave as many as wet ones. The
+// totals then fix by how much.
 fn is_booked_less_shrink(entry: Entry, left: Stock) -> Bool {
   Movement { wet, shrink, dry, .. } = entry.load
   match entry.kind {
     :delivery => dry == wet - shrink
-    :withdrawal =>
-      dry == wet - shrink or left.wet == 0 or (dry > wet - shrink and left.dry == left.wet)
+    :withdrawal => dry == wet - shrink
+      or (dry < wet - shrink and left.dry == 0)
+      or (dry > wet - shrink and left.dry == left.wet)
   }
 }

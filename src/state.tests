@@ -109,12 +109,19 @@ test "a load is booked at wet minus shrink, even if its bin moves by the same wr
   expect broken_by_factor(kind, 100.0, 1.4, each(1.37, 1.43)).contains("wet minus shrink")
 }
 
-test "a charge is adjusted only to empty the bin, or raised to keep dry bushels within wet ones" {
+test "a charge is adjusted only as far as keeps dry bushels between zero and wet ones" {
   expect broken_by_factor(:withdrawal, 2000.0, 1, 1) == ""  // 1940.0 is lowered to 1916.0.
+  expect broken_by_factor(:withdrawal, 1990.0, 1, 1) == ""  // 1930.3 is lowered to 1916.0.
   expect broken_by_factor(:withdrawal, 1900.0, 2, 2) == ""  // 1786.0 is raised to 1816.0.
 
   // This leaves as many dry bushels as wet ones too, but by lowering 1820.2 to 1816.0.
   expect broken_by_factor(:withdrawal, 1900.0, 1.4, 2).contains("wet minus shrink")
+
+  // This leaves no dry bushels, but by raising 1906.4 to 1916.0.
+  expect broken_by_factor(:withdrawal, 1990.0, 1.4, 1).contains("wet minus shrink")
+
+  // This lowers 1930.3 too far, to 1912.4.
+  expect broken_by_factor(:withdrawal, 1990.0, 1, 1.3).contains("wet minus shrink")
 }
 
 // A stock of two loads of 1,000 bushels. Any two moistures from 15% up that add to 36 give it

@@ -17,10 +17,10 @@ pub Stock is store.Row
 // One load into or out of a bin. `dry` is what the bin was credited or charged.
 pub data Movement { wet: Load, moisture: Moisture, shrink: Amount, dry: Amount }
 
-// How far a withdrawal's charge was moved to settle the bottom of the bin (NOTES.md, question 1).
+// How far a withdrawal's charge was moved to keep its bin's dry bushels from zero to its wet ones.
 pub fn Movement.adjustment(self) -> Bushels { @dry - (@wet - @shrink) }
 
-pub type Refusal = too_wet | bin_full | not_enough_wet | not_enough_dry
+pub type Refusal = too_wet | bin_full | not_enough_wet
 
 pub fn Stock.empty() -> Stock { Stock {} }
 
@@ -119,15 +119,15 @@ pub fn Stock.withdraw(edit self, terms: Terms, wet: Load) -> Movement {
   if wet > @wet { fail Refusal.not_enough_wet }
   moisture = @moisture() else panic("a bin with grain has a blend")
   shrink = terms.shrink(wet, moisture) else fail Refusal.too_wet
-  if wet == @wet {
-    last = Movement { wet, moisture, shrink, dry: @dry }
-    self = Stock.empty()
-    return last
+  wet_left = @wet - wet
+
+  // The least charge leaves as many dry bushels as wet ones, and the greatest leaves none.
+  dry = (wet - shrink).clamp(@dry - wet_left, @dry)
+  self = if wet_left == 0 {
+    Stock.empty()
+  } else {
+    Stock { wet: wet_left, dry: @dry - dry, blend: @blend }
   }
 
-  wet_left = @wet - wet
-  dry = max(wet - shrink, @dry - wet_left)
-  if dry > @dry { fail Refusal.not_enough_dry }
-  self = Stock { wet: wet_left, dry: @dry - dry, blend: @blend }
   Movement { wet, moisture, shrink, dry }
 }

@@ -28,13 +28,15 @@ test "an emptied bin forgets its old grain" {
   expect stock.blend is some(blend) and blend.lowest == 14.00 and blend.highest == 14.00
 }
 
-test "what blending gains is settled by the withdrawal that empties the bin" {
+test "what blending gains is settled by the last withdrawals from the bin" {
   var stock = stock_of([(1000.0, 10.00), (1000.0, 20.00)])
   expect stock.dry == 1930.0 and stock.moisture() == some(15.00)
   expect stock.withdraw(usual_terms, 1000.0).dry == 1000.0
-  expect stock.withdraw(usual_terms, 930.1) fails :not_enough_dry
+  var in_parts = copy stock
   last = stock.withdraw(usual_terms, 1000.0)
   expect last.shrink == 0 and last.dry == 930.0 and last.adjustment() == -70.0
+  expect in_parts.withdraw(usual_terms, 930.1).adjustment() == -0.1
+  expect in_parts.withdraw(usual_terms, 69.9).adjustment() == -69.9
 }
 
 test "rounding never leaves more dry bushels than wet ones" {
