@@ -166,6 +166,106 @@ test "a truck is recorded while its grain is in the bin, though the dry bushels 
   })
 }
 
+test "a bin with no dry bushels gives up the rest of its grain, and no more" {
+  with_server(() => {
+    blend_and_load_out_north()
+    _ = withdraw("north", "950")
+    for _ in 0..2 {
+      expect charge(withdraw("north", "950")) == "15.00 0.0 -950.0 0.0"
+    }
+
+    expect charge(withdraw("north", "500.1")) == "409 not_enough_grain"
+    expect charge(withdraw("north", "500")) == "15.00 0.0 -500.0 0.0"
+    expect holdings("north") == "0.0 0.0 null"
+  })
+}
+
+test "the sheet shows the last trucks' adjustments, and its dry bushels sum to nothing" {
+  with_server(() => {
+    blend_and_load_out_north()
+    for wet in ["950", "950", "950", "500"] { _ = withdraw("north", wet) }
+    rows = ledger("/bins/north/ledgers/2027-03").map(row => row.split(',').map(cell => Text(cell)))
+    loads = rows[1..rows.size - 1]
+    expect loads.size == 2 + 211
+    expect loads.last_items(4).map(cells => cells[7..].join(",")) == [
+      "-950.0,0.0,400.0,-550.0,2400.0,0.0,15.00",
+      "-950.0,0.0,950.0,0.0,1450.0,0.0,15.00",
+      "-950.0,0.0,950.0,0.0,500.0,0.0,15.00",
+      "-500.0,0.0,500.0,0.0,0.0,0.0,",
+    ]
+
+    expect loads.sum(cells => tenths(cells[9])) == 28_000  // the adjustments
+    expect loads.sum(cells => tenths(cells[10])) == 0      // the dry bushels
+  })
+}
+
+fn tenths(bushels: Str) -> Int {
+  bushels.replace(".", "").to_int() else panic("that's a number")
+}
+
+// Adds a bin with 1,000 bushels at each of these moistures.
+fn fill(bin: Str, moistures: [Str]) {
+  expect add_bin(bin).status() == 201
+  for moisture in moistures { expect deliver(bin, "1000", moisture).status() == 201 }
+}
+
+test "a charge isn't adjusted until it passes the bin's dry bushels" {
+  with_server(() => {
+    for bin in ["a", "b"] {
+      fill(bin, ["10", "20"])
+      expect holdings(bin) == "2000.0 1930.0 15.00"
+    }
+
+    expect charge(withdraw("a", "1930")) == "15.00 0.0 0.0 1930.0"
+    expect holdings("a") == "70.0 0.0 15.00"
+    expect charge(withdraw("b", "1930.1")) == "15.00 0.0 -0.1 1930.0"
+    expect holdings("b") == "69.9 0.0 15.00"
+  })
+}
+
+test "a bin with no dry bushels keeps its blend, and a delivery to it is credited in full" {
+  with_server(() => {
+    fill("a", ["10", "20"])
+    _ = withdraw("a", "1930")
+    ticket = deliver("a", "930", "20")
+    expect charge(ticket) == "20.00 65.1 0.0 864.9"
+    expect ticket.json_at("bin")
+      == `{"name":"a","wet_bushels":1000.0,"dry_bushels":864.9,"moisture":19.65,"lowest_moisture":10.00,"highest_moisture":20.00}`
+    expect charge(withdraw("a", "500")) == "19.65 32.6 0.0 467.4"
+    expect holdings("a") == "500.0 397.5 19.65"
+  })
+}
+
+test "an adjusted truck still has its shrink at the blend, and nothing is owed for it" {
+  with_server(() => {
+    fill("c", ["10", "24"])
+    expect holdings("c") == "2000.0 1874.0 17.00"
+    expect charge(withdraw("c", "1950")) == "17.00 54.6 -21.4 1874.0"
+    expect holdings("c") == "50.0 0.0 17.00"
+    expect charge(deliver("c", "100", "17")) == "17.00 2.8 0.0 97.2"
+    expect holdings("c") == "150.0 97.2 17.00"
+  })
+}
+
+test "a charge is raised if new terms would leave more dry bushels than wet ones" {
+  with_server(() => {
+    fill("d", ["15"])
+    _ = anonymous().put("/terms", `{"standard_moisture":13,"shrink_factor":1.4}`)
+    expect charge(withdraw("d", "500")) == "15.00 14.0 14.0 500.0"
+    expect holdings("d") == "500.0 500.0 15.00"
+  })
+}
+
+test "trucks that come together for the last dry bushels are all recorded, and share them" {
+  with_server(() => {
+    fill("a", ["10", "20"])
+    _ = withdraw("a", "1900")
+    charges = simulate(only: [], () => tasks.map_index(3, _ => charge(withdraw("a", "25"))))
+    expect charges.sorted() == ["15.00 0.0 -20.0 5.0", "15.00 0.0 -25.0 0.0", "15.00 0.0 0.0 25.0"]
+    expect holdings("a") == "25.0 0.0 15.00"
+  })
+}
+
 test "when two trucks want the same grain while a third delivers, only one gets it" {
   with_server(() => {
     fill_north()

@@ -259,7 +259,9 @@ await deliver("bin-10", 2000, 0);
 await clock.advance(2000);
 await shows("8.25%", "3,944.0", "4,000.0", "the page catches up after a restart");
 assert.deepEqual(page.status(), live);
-await withdraw("bin-10", 4000);
+await withdraw("bin-10", 3950);
+await shows("8.25%", "0.0", "50.0", "a bin with grain and no dry bushels isn't shown as empty");
+await withdraw("bin-10", 50);
 await shows("empty", "0.0", "0.0", "the page goes on refreshing after a restart");
 
 // A server that loses power closes nothing, so the page's stream just goes silent.
