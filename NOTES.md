@@ -1,11 +1,7 @@
 # Notes
 
 ## Open questions for the owner
-2. **Who may use it?** The spec names no sign-in, so there is none. Anyone who can reach the server can record loads and change the shrink factor.
-3. **What are the standard and the factor?** The spec gives neither. There's one pair for the whole elevator, which starts at corn's usual 15.00% and 1.40% a point. Crops with different standards would need a pair for each bin.
-4. **How is a mistyped load corrected?** The spec has no corrections, so an entry can't be edited or voided.
-5. **Which month has a load that was recorded while the clock was wrong?** For now, the month of the loads around it, and its row shows the date that it was given. The ledger of all bins is cut into months in the order that it was recorded, wherever that leaves the fewest loads in a month that isn't their date's. A tie goes to the later month. So a load with the right date can be moved too, if as many beside it have wrong ones, and a month can change until the right dates outnumber those. The alternative is to go by each load's date alone, which gives balances that a bin never held, even negative ones.
-6. **Will any bin be named like a date, such as `Dec27` or `MAR1`?** A sheet has such a name as it is, so a spreadsheet may show it as a date. The alternative is a `'` before every name that has both letters and digits, which Excel would show, as in `'bin-1`.
+None.
 
 ## Rules that must always hold
 1. A withdrawal is charged at the bin's blended moisture, never at one delivery's.
@@ -21,12 +17,16 @@
 11. The screen doesn't show figures as "Live" for over half a minute after it last read them.
 
 ## Other rules
+- There's no sign-in, and the server runs on a private network. Anyone who can reach it can record loads and change the terms.
+- There's one standard and one shrink factor for the whole elevator, whatever the crop. They start at 15.00% and 1.40% a point.
+- There are no corrections, so a mistyped load can't be edited or voided.
 - A withdrawal takes a share of every delivery, so each is "still counted" until the bin is empty.
 - A bin that has wet bushels and shows 0.0 dry isn't empty. It keeps its blend and its lowest and highest moisture. Nothing is owed, so a later delivery is credited in full.
 - What blending gains is never booked as an entry of its own.
 - New terms apply to later loads only, both in and out. Nothing that's already booked is worked out again.
 - A load is dated when it's recorded, by the server's clock, and can't be backdated.
+- A load that was dated by a wrong clock goes in the month of the loads around it, and its row shows the date that it was given. The ledger of all bins is cut into months in the order that it was recorded, wherever that leaves the fewest loads in a month that isn't their date's. A tie goes to the later month.
 - The ledger of a month that isn't over closes on what the bin holds so far. Every bin is in every month's ledger, even a month from before it was added.
 - Months are cut by the `TIME_ZONE` that's set when a sheet is downloaded, so changing it changes past months too.
-- In a sheet, a bin's name has a `'` before it if a spreadsheet would take it for a number or a formula, as with `007`, `1-2` or `-A1`.
+- In a sheet, a bin's name has a `'` before it if a spreadsheet would take it for a number or a formula, as with `007`, `1-2` or `-A1`. Any other name is written as it is, even one like `Dec27`.
 - An idempotency key stands for one request from one address, so loads in and out can't share ticket numbers. Another load under a used key gets 409 `key_reused`, and a retry from another address gets 409 `unsure`. Neither is recorded.

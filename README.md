@@ -1,6 +1,6 @@
 # Grain Bin Shrink Ledger
 
-An HTTP service that tracks the grain in a country elevator's bins. It shrinks each delivery for moisture above standard, charges each withdrawal at its bin's blended moisture, keeps the manager's screen live, and gives each month's ledger as a spreadsheet. NOTES.md has its rules and the open questions.
+An HTTP service that tracks the grain in a country elevator's bins. It shrinks each delivery for moisture above standard, charges each withdrawal at its bin's blended moisture, keeps the manager's screen live, and gives each month's ledger as a spreadsheet. NOTES.md has its rules.
 
 Nobody signs in, so anyone who can reach it can read and change its data. Keep it on a private network.
 
@@ -39,6 +39,11 @@ Rounding or new terms can call for an adjustment too, and it goes the other way 
 Bushels have one decimal place, moisture two and the factor four, and finer numbers are refused. Results are rounded to the nearest, with a half going up. Send a load with an `Idempotency-Key` header, such as its scale ticket's number, and a retry within a day won't record it twice.
 
 A load is refused with 409 `not_enough_grain` (more than the bin's wet bushels) or `bin_full` (past 100 million bushels), or with 422 `too_wet` if it would shrink by more than its size.
+
+## Limits
+- One pair of terms serves every bin, and a load that's recorded can't be corrected.
+- Keep the server's clock right. A load that's dated by a wrong clock goes in the month of the loads around it. So a rightly dated load can land in another month, if as many beside it have wrong dates, and a month that's over can change.
+- A spreadsheet may show a bin's name as a date if it looks like one, such as `Dec27` or `MAR1`. Choose another name, or import that column as text.
 
 ## What's proved
 Of one load:
