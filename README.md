@@ -21,7 +21,7 @@ The manager's screen is at http://127.0.0.1:8080/. Add a bin, weigh in two truck
 
 The bin blends to 17.00%, which is two points above standard. At 1.4% a point, the 500 bushels that go out are charged as 486.0 dry, which leaves 3,402.0.
 
-Grain that's drier than standard earns no extra bushels coming in, but it does lower the blend, so a blended bin can run out of dry bushels before it runs out of grain, and its last trucks then carry an `adjustment` that stops the bin at 0.0 dry. A truck's own dry weight is always its wet bushels minus its shrink, and its `dry_bushels` are what the bin was charged, which may be 0.0.
+Grain that's drier than standard earns no extra bushels coming in, but it does lower the blend, so a blended bin can run out of dry bushels before it runs out of grain, and its last trucks then carry an `adjustment` that stops the bin at 0.0 dry. A truck's own dry weight is its wet bushels minus its shrink, while its `dry_bushels` are what the bin was charged, which may be 0.0.
 
 Rounding or new terms can call for an adjustment too, and it goes the other way if the bin would be left with more dry bushels than wet ones. On a ticket, a negative adjustment lowers the charge. A sheet reverses all of a withdrawal's signs.
 
@@ -67,8 +67,8 @@ That second list is also checked at each write, and no route may skip its proof.
 - That the routes pass on the bin and the numbers that were sent, and write their replies correctly, with the right status and code for each refusal.
 - The spreadsheets. Every cell is compared with a plain model (src/model.tests), on generated loads over three bins and several months, with new terms, power cuts and a clock that's set back or years ahead. So are the tickets and `GET /bins`. The same runs check that each load is listed once, and that every balance is one that its bin held.
 - That `/live` sends an event when the bins change.
-- That loads survive crashes and power cuts, that a retry is recorded once, and that two trucks can't take the same grain.
+- That loads survive crashes and power cuts, that a retry is recorded once, and that two trucks can't take the same grain or be charged the same dry bushels.
 - That over many loads, the blend stays with a model that follows each delivery separately.
-- That the manager's page puts each figure under its heading, refreshes, says within half a minute when it has lost the server, even if the connection only goes silent, catches up, and asks for the chosen month's ledger. test/screen.sh runs its script against the built server, with a stand-in for the browser. It needs `nodejs`, and is reported as skipped without it.
+- That the manager's page puts each figure under its heading, shows a bin's moisture for as long as it has grain, refreshes, says within half a minute when it has lost the server, even if the connection only goes silent, catches up, and asks for the chosen month's ledger. test/screen.sh runs its script against the built server, with a stand-in for the browser. It needs `nodejs`, and is reported as skipped without it.
 
 Nothing tests the page in a real browser.
