@@ -20,6 +20,9 @@ pub data Movement { wet: Load, moisture: Moisture, shrink: Amount, dry: Amount }
 // How far a withdrawal's charge was moved to keep its bin's dry bushels from zero to its wet ones.
 pub fn Movement.adjustment(self) -> Bushels { @dry - (@wet - @shrink) }
 
+// What the scale house says of a load. The rest of its figures follow from its terms and its bin.
+pub type Weighing = delivery(wet: Load, moisture: Moisture) | withdrawal(wet: Load)
+
 pub type Refusal = too_wet | bin_full | not_enough_wet
 
 pub fn Stock.empty() -> Stock { Stock {} }
@@ -130,4 +133,11 @@ pub fn Stock.withdraw(edit self, terms: Terms, wet: Load) -> Movement {
   }
 
   Movement { wet, moisture, shrink, dry }
+}
+
+pub fn Stock.book(edit self, terms: Terms, weighing: Weighing) -> Movement {
+  match weighing {
+    :delivery(wet, moisture) => @deliver(terms, wet, moisture)
+    :withdrawal(wet) => @withdraw(terms, wet)
+  }
 }
