@@ -7,8 +7,9 @@ import zone { Zone }
 import server/http { Anyone, Request, Response }
 import server/sheets
 import server/verbs { Verbs }
+import ./entry { Entry }
 import ./shrink { Bushels, Moisture }
-import ./state { database, Bin, Entry, State }
+import ./state { database, Bin, State }
 
 pub fn add_routes(edit router: http.Router<()>) {
   router.read("GET /ledgers/:month", download_all)
@@ -83,8 +84,9 @@ fn cut_at(state: State, moment: Moment) -> Int {
 data Balance { wet: Bushels, dry: Bushels, moisture: Moisture? }
 
 fn Balance.add(edit self, entry: Entry) {
-  @wet += entry.signed(entry.load.wet)
-  @dry += entry.signed(entry.load.dry)
+  change = entry.event.change()
+  @wet += change.wet
+  @dry += change.dry
   @moisture = entry.moisture_after
 }
 
@@ -95,8 +97,9 @@ fn balance_before(state: State, name: Str, bin: Bin, number: Int) -> Balance {
   for row in state.entries.all_with_key(it => it.bin, name).reversed() {
     entry = row.value()
     if row.key() < number { return Balance { wet, dry, moisture: entry.moisture_after } }
-    wet -= entry.signed(entry.load.wet)
-    dry -= entry.signed(entry.load.dry)
+    change = entry.event.change()
+    wet -= change.wet
+    dry -= change.dry
   }
 
   Balance { wet, dry, moisture: none }
@@ -144,19 +147,20 @@ fn write_balance(
 
 // A withdrawal's bushels are negative, so that each column can be summed.
 fn write_entry(edit sheet: csv.Writer, number: Int, entry: Entry, local: Zone, balance: Balance) {
-  Entry { load, terms, .. } = entry
+  :load(booking) = entry.event
+  change = entry.event.change()
   load_cells: List<Text> = [
     "{number}",
-    "{load.moisture}",
-    "{terms.standard_moisture}",
-    "{terms.shrink_factor}",
-    "{entry.signed(load.wet)}",
-    "{entry.signed(load.shrink)}",
-    "{entry.signed(load.adjustment())}",
-    "{entry.signed(load.dry)}",
+    "{booking.load.moisture}",
+    "{booking.terms.standard_moisture}",
+    "{booking.terms.shrink_factor}",
+    "{change.wet}",
+    "{change.shrink}",
+    "{change.adjustment()}",
+    "{change.dry}",
   ]
 
-  labels = label_cells(entry.bin, entry.kind.name, local, entry.at)
+  labels = label_cells(entry.bin, booking.kind.name, local, entry.at)
   sheet.write_row(labels + load_cells + balance_cells(balance))
 }
 

@@ -1,3 +1,4 @@
+import ./entry { Booking }
 import ./shrink { usual_terms }
 import ./stock { Stock }
 
@@ -8,8 +9,8 @@ test "a load in the first millisecond of a period is in that one alone" {
   var state = State {}, stock = Stock.empty(), sheet = new_sheet()
   for index, at in [start - 1ms, start, end - 1ms, end] {
     load = stock.deliver(usual_terms, 100.0, Moisture(shrink.Percent.units(1000 + 100 * index)))
-    moisture_after = stock.moisture()
-    entry = Entry { bin: "north", at, kind: :delivery, terms: usual_terms, load, moisture_after }
+    booking = Booking { kind: :delivery, terms: usual_terms, load }
+    entry = Entry { bin: "north", at, event: :load(booking), moisture_after: stock.moisture() }
     state.entries.insert(index + 1, entry)
   }
 

@@ -5,8 +5,9 @@ import server/http { Anyone, Created, NoLimit, Reply, Request, Response }
 import server/rules
 import server/verbs { Verbs }
 import ./bins { BinView }
+import ./entry { Booking, Entry, Kind }
 import ./shrink { Amount, Bushels, Load, Moisture }
-import ./state { database, Bin, Entry, Kind, State }
+import ./state { database, Bin, State }
 import ./stock { Movement, Refusal }
 
 pub fn add_routes(edit router: http.Router<()>) {
@@ -97,11 +98,12 @@ spec fn is_on_record(ticket: Ticket, state: State, name: Str) -> Bool {
   state.entries.row(ticket.entry) is some(entry)
     and entry.bin == name
     and ticket.at == entry.at
-    and ticket.kind == entry.kind
-    and ticket.wet_bushels == entry.load.wet
-    and ticket.moisture == entry.load.moisture
-    and ticket.shrink_bushels == entry.load.shrink
-    and ticket.dry_bushels == entry.load.dry
+    and entry.event is :load(booking)
+    and ticket.kind == booking.kind
+    and ticket.wet_bushels == booking.load.wet
+    and ticket.moisture == booking.load.moisture
+    and ticket.shrink_bushels == booking.load.shrink
+    and ticket.dry_bushels == booking.load.dry
     and ticket.dry_bushels == ticket.wet_bushels - ticket.shrink_bushels + ticket.adjustment
     and state.bins.row(name) is some(bin)
     and ticket.bin.name == name
@@ -122,7 +124,8 @@ fn record(
   at: Moment,
 ) -> Ticket {
   moisture_after = bin.stock.moisture()
-  entry = Entry { bin: name, at, kind, terms: state.terms, load, moisture_after }
+  booking = Booking { kind, terms: state.terms, load }
+  entry = Entry { bin: name, at, event: :load(booking), moisture_after }
   number = state.entries.size() + 1
   state.entries.insert(number, entry)
   state.bins.put(name, bin)

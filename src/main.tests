@@ -548,6 +548,29 @@ test "a load that's dated years out leaves the months that are over as they were
   })
 }
 
+// The data folder as the last build without corrections wrote it, in January 2027. North got 1,000
+// at 20% and 1,000 at 16%, and 1,500 went out. The standard was set to 13%, and 100 went out.
+const saved_v1: [(Str, [u8])] = embed "../test/saved_v1/"
+
+fn with_saved_v1(scenario: fn()) {
+  paths = saved_v1.map(((name, _)) => "data/{name}")
+  files = List.filled_by(paths.size, at => (paths[at][..], saved_v1[at].1))
+  scenarios.run(main, files: files, scenario)
+}
+
+test "loads that an earlier build saved are read as they were" {
+  with_saved_v1(() => {
+    expect ledger("/ledgers/2027-01")[1..5] == [
+      "north,delivery,2027-01-07 14:32:30,1,20.00,15.00,1.4000,1000.0,70.0,0.0,930.0,1000.0,930.0,20.00",
+      "north,delivery,2027-01-07 14:32:30,2,16.00,15.00,1.4000,1000.0,14.0,0.0,986.0,2000.0,1916.0,18.00",
+      "north,withdrawal,2027-01-07 14:32:30,3,18.00,15.00,1.4000,-1500.0,-63.0,0.0,-1437.0,500.0,479.0,18.00",
+      "north,withdrawal,2027-01-07 14:32:30,4,18.00,13.00,1.4000,-100.0,-7.0,0.0,-93.0,400.0,386.0,18.00",
+    ]
+
+    expect withdraw("north", "400").int_at("entry") == 5
+  })
+}
+
 test "the manager's page and its script are served" {
   with_server(() => {
     expect anonymous().get("/").body.contains(`<script src="/screen.js">`)

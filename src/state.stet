@@ -2,7 +2,8 @@
 import server/saved_state { Tx }
 import server/store
 import ./blend { Blend }
-import ./shrink { usual_terms, Bushels, Load, Moisture, Terms }
+import ./entry { Booking, Entry }
+import ./shrink { usual_terms, Load, Terms }
 import ./stock { Movement, Stock }
 
 const name_characters = ascii_set_where(c => c is 'a'..='z' | 'A'..='Z' | '0'..='9' | '-' | '_')
@@ -13,26 +14,6 @@ pub type BinName = Text
     "must be 1 to 40 letters, digits, - or _"
 
 pub data Bin { stock: Stock }
-
-pub type Kind = delivery | withdrawal
-
-// One line of the ledger, with the terms that it was worked out by.
-pub data Entry {
-  bin: Text,
-  at: Moment,
-  kind: Kind,
-  terms: Terms,
-  load: Movement,
-  moisture_after: Moisture?,  // the bin's blend, or none if this emptied it
-}
-
-// Gives an amount the sign with which this entry changes its bin.
-pub fn Entry.signed(self, amount: Bushels) -> Bushels {
-  match @kind {
-    :delivery => amount
-    :withdrawal => -amount
-  }
-}
 
 pub type State {
   pub bins: store.Table<Text, Bin, store.InMemory, BinIndexes> = store.Table(),  // by name
@@ -81,7 +62,7 @@ pub State is saved_state.Stored {
     dry_adds_up = entries.totals_match(
       before.entries,
       key: entry => entry.bin,
-      amount: entry => entry.signed(entry.load.dry).units,
+      amount: entry => entry.event.change().dry.units,
       totals: bins,
       totals_before: before.bins,
       total: bin => bin.stock.dry.units,
@@ -95,7 +76,7 @@ pub State is saved_state.Stored {
     wet_adds_up = entries.totals_match(
       before.entries,
       key: entry => entry.bin,
-      amount: entry => entry.signed(entry.load.wet).units,
+      amount: entry => entry.event.change().wet.units,
       totals: bins,
       totals_before: before.bins,
       total: bin => bin.stock.wet.units,
@@ -106,15 +87,17 @@ pub State is saved_state.Stored {
 
     at_the_blend = entries.all_changes(before.entries, (_, _, new_entry) => {
       entry = new_entry else return true
-      entry.kind is :delivery
-        or before.bins.get(entry.bin)?.stock.moisture() == some(entry.load.moisture)
+      :load(booking) = entry.event else return true
+      booking.kind is :delivery
+        or before.bins.get(entry.bin)?.stock.moisture() == some(booking.load.moisture)
     })
 
     kept_at_the_blend = tx.keeps_rule("a withdrawal is at its bin's blended moisture", at_the_blend)
     proved require kept_at_the_blend
 
     shrunk_by_terms = entries.all_changes(before.entries, (_, _, new_entry) => {
-      Entry { terms, load, .. } = new_entry else return true
+      entry = new_entry else return true
+      :load(Booking { terms, load, .. }) = entry.event else return true
       terms == before.terms and terms.shrink(load.wet, load.moisture) == some(load.shrink)
     })
 
@@ -123,8 +106,9 @@ pub State is saved_state.Stored {
 
     less_shrink = entries.all_changes(before.entries, (_, _, new_entry) => {
       entry = new_entry else return true
+      :load(booking) = entry.event else return true
       bin = bins.get(entry.bin) else return false
-      is_booked_less_shrink(entry, bin.stock)
+      is_booked_less_shrink(booking, bin.stock)
     })
 
     kept_less_shrink = tx.keeps_rule("a load is booked at wet minus shrink", less_shrink)
@@ -134,9 +118,10 @@ pub State is saved_state.Stored {
 
     blend_follows = entries.all_changes(before.entries, (_, _, new_entry) => {
       entry = new_entry else return true
+      :load(booking) = entry.event else return true
       old_bin = before.bins.get(entry.bin) else return false
       new_bin = bins.get(entry.bin) else return false
-      is_blended_by(entry, old_bin.stock, new_bin.stock)
+      is_blended_by(booking, old_bin.stock, new_bin.stock)
     })
 
     kept_blend_follows = tx.keeps_rule("a bin's blend follows its entry", blend_follows)
@@ -182,24 +167,24 @@ pub State is saved_state.Stored {
   }
 }
 
-// Whether this entry alone takes a bin from the wet bushels and blend that it `held` to those that
+// Whether this load alone takes a bin from the wet bushels and blend that it `held` to those that
 // are `left`. So one change can't book two loads in the same bin.
-fn is_blended_by(entry: Entry, held: Stock, left: Stock) -> Bool {
-  Movement { wet, moisture, .. } = entry.load
-  if left.wet != held.wet + entry.signed(wet) { return false }
-  match (entry.kind, held.blend) {
+fn is_blended_by(booking: Booking, held: Stock, left: Stock) -> Bool {
+  Movement { wet, moisture, .. } = booking.load
+  if left.wet != held.wet + booking.change().wet { return false }
+  match (booking.kind, held.blend) {
     (:delivery, none) => left.blend == some(Blend.of(wet, moisture))
     (:delivery, some(blend)) => left.blend == some(blend.mixed(Load(held.wet), wet, moisture))
     (:withdrawal, _) => left.wet == 0 or left.blend == held.blend
   }
 }
 
-// Whether an entry's dry bushels are right, given the stock that it `left` in its bin. A withdrawal
+// Whether a load's dry bushels are right, given the stock that it `left` in its bin. A withdrawal
 // may be lowered only to leave no dry bushels, and raised only to leave as many as wet ones. The
 // totals then fix by how much.
-fn is_booked_less_shrink(entry: Entry, left: Stock) -> Bool {
-  Movement { wet, shrink, dry, .. } = entry.load
-  match entry.kind {
+fn is_booked_less_shrink(booking: Booking, left: Stock) -> Bool {
+  Movement { wet, shrink, dry, .. } = booking.load
+  match booking.kind {
     :delivery => dry == wet - shrink
     :withdrawal => dry == wet - shrink
       or (dry < wet - shrink and left.dry == 0)

@@ -1,12 +1,13 @@
 // Each test breaks a rule in `State.rules` on purpose, so that it's noticed if the rule is
 // weakened.
-import ./shrink { ShrinkFactor }
+import ./entry { Kind }
+import ./shrink { Moisture, ShrinkFactor }
 
 const no_time = Moment.epoch()
 
-fn north_entry(kind: Kind, load: Movement, left: Stock) -> Entry {
-  moisture_after = left.moisture()
-  Entry { bin: "north", at: no_time, kind, terms: usual_terms, load, moisture_after }
+fn north_entry(kind: Kind, load: Movement, left: Stock, terms: Terms = usual_terms) -> Entry {
+  booking = Booking { kind, terms, load }
+  Entry { bin: "north", at: no_time, event: :load(booking), moisture_after: left.moisture() }
 }
 
 // Two bins, of which north has had 1,000 bushels at 16% and 1,000 at 20%.
@@ -44,6 +45,12 @@ fn broken_by_delivery(tamper: fn(edit Entry), number: Int = 3) -> Text {
   })
 }
 
+fn broken_by_booking(tamper: fn(edit Booking)) -> Text {
+  broken_by_delivery(entry => {
+    if edit entry.event is :load(booking) { tamper(edit booking) }
+  })
+}
+
 test "a bin is never removed" {
   expect broken_by(state => state.bins.remove("south")).contains("never removed")
 }
@@ -57,8 +64,8 @@ test "an entry is never edited or removed" {
 
 test "a bin's bushels are the sum of its entries" {
   expect broken_by_delivery(_ => {}) == ""
-  expect broken_by_delivery(entry => { entry.load.dry += 0.1 }).contains("dry bushels")
-  expect broken_by_delivery(entry => { entry.load.wet += 0.1 }).contains("wet bushels")
+  expect broken_by_booking(booking => { booking.load.dry += 0.1 }).contains("dry bushels")
+  expect broken_by_booking(booking => { booking.load.wet += 0.1 }).contains("wet bushels")
   expect broken_by_delivery(entry => { entry.bin = "south" }).contains("dry bushels")
   expect broken_by(state => state.bins.put("north", Bin { stock: Stock.empty() }))
     .contains("dry bushels")
@@ -78,8 +85,8 @@ test "a withdrawal is at its bin's blended moisture" {
 }
 
 test "a load is shrunk by the terms in force" {
-  expect broken_by_delivery(entry => { entry.load.shrink = 0 }).contains("terms in force")
-  expect broken_by_delivery(entry => { entry.terms.shrink_factor = 1.4001 })
+  expect broken_by_booking(booking => { booking.load.shrink = 0 }).contains("terms in force")
+  expect broken_by_booking(booking => { booking.terms.shrink_factor = 1.4001 })
     .contains("terms in force")
 }
 
@@ -97,8 +104,8 @@ fn broken_by_factor(kind: Kind, wet: Load, in_force: ShrinkFactor, used: ShrinkF
     }
 
     lost = state.terms.shrink(wet, 18.00) else panic("18% isn't too wet")
-    entry = north_entry(kind, Movement { ..moved, shrink: lost }, bin.stock)
-    state.entries.insert(3, Entry { ..entry, terms: state.terms })
+    entry = north_entry(kind, Movement { ..moved, shrink: lost }, bin.stock, state.terms)
+    state.entries.insert(3, entry)
     state.bins.put("north", bin)
   })
 }
