@@ -126,10 +126,18 @@ const load_columns: List<Text> = [
 ]
 
 const balance_columns: List<Text> = ["bin_wet_bushels", "bin_dry_bushels", "bin_moisture"]
+const correction_columns: List<Text> = ["corrects", "reason"]
 
 fn new_sheet() -> csv.Writer {
-  var sheet = csv.Writer.for_people(',', [:words])
-  sheet.write_row(label_columns + load_columns + balance_columns)
+  columns = label_columns + load_columns + balance_columns + correction_columns
+
+  // People type these two, so a spreadsheet has to be kept from running or converting them.
+  formats = columns.map(name => {
+    if name is "bin" | "reason" { csv.ColumnFormat.words } else { csv.ColumnFormat.general }
+  })
+
+  var sheet = csv.Writer.for_people(',', formats)
+  sheet.write_row(columns)
   sheet
 }
 
@@ -141,9 +149,13 @@ fn write_balance(
   at: Moment,
   balance: Balance,
 ) {
-  blanks = load_columns.map(_ => Text(""))
-  sheet.write_row(label_cells(name, kind, local, at) + blanks + balance_cells(balance))
+  labels = label_cells(name, kind, local, at)
+  sheet.write_row(
+    labels + blanks(load_columns) + balance_cells(balance) + blanks(correction_columns)
+  )
 }
+
+fn blanks(columns: [Text]) -> List<Text> { columns.map(_ => Text("")) }
 
 // A withdrawal's bushels are negative, so that each column can be summed.
 fn write_entry(edit sheet: csv.Writer, number: Int, entry: Entry, local: Zone, balance: Balance) {
@@ -161,7 +173,7 @@ fn write_entry(edit sheet: csv.Writer, number: Int, entry: Entry, local: Zone, b
   ]
 
   labels = label_cells(entry.bin, booking.kind.name, local, entry.at)
-  sheet.write_row(labels + load_cells + balance_cells(balance))
+  sheet.write_row(labels + load_cells + balance_cells(balance) + blanks(correction_columns))
 }
 
 fn label_cells(name: Str, kind: Str, local: Zone, at: Moment) -> List<Text> {

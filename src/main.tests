@@ -188,10 +188,10 @@ test "the sheet shows the last trucks' adjustments, and its dry bushels sum to n
     loads = rows[1..rows.size - 1]
     expect loads.size == 2 + 211
     expect loads.last_items(4).map(cells => cells[7..].join(",")) == [
-      "-950.0,0.0,400.0,-550.0,2400.0,0.0,15.00",
-      "-950.0,0.0,950.0,0.0,1450.0,0.0,15.00",
-      "-950.0,0.0,950.0,0.0,500.0,0.0,15.00",
-      "-500.0,0.0,500.0,0.0,0.0,0.0,",
+      "-950.0,0.0,400.0,-550.0,2400.0,0.0,15.00,,",
+      "-950.0,0.0,950.0,0.0,1450.0,0.0,15.00,,",
+      "-950.0,0.0,950.0,0.0,500.0,0.0,15.00,,",
+      "-500.0,0.0,500.0,0.0,0.0,0.0,,,",
     ]
 
     expect loads.sum(cells => tenths(cells[9])) == 28_000  // the adjustments
@@ -424,18 +424,18 @@ test "a month's ledger opens where the last one closed, and has only its own ent
     _ = withdraw("north", "4000")
 
     north: List<Text> = [
-      "north,opening,2027-04-01 00:00:00,,,,,,,,,4000.0,3888.0,17.00",
-      "north,withdrawal,2027-04-10 12:00:00,3,17.00,15.00,1.4000,-500.0,-14.0,0.0,-486.0,3500.0,3402.0,17.00",
-      "north,delivery,2027-04-10 12:00:00,5,13.00,15.00,1.4000,500.0,0.0,0.0,500.0,4000.0,3902.0,16.50",
-      "north,closing,2027-04-30 23:59:59,,,,,,,,,4000.0,3902.0,16.50",
+      "north,opening,2027-04-01 00:00:00,,,,,,,,,4000.0,3888.0,17.00,,",
+      "north,withdrawal,2027-04-10 12:00:00,3,17.00,15.00,1.4000,-500.0,-14.0,0.0,-486.0,3500.0,3402.0,17.00,,",
+      "north,delivery,2027-04-10 12:00:00,5,13.00,15.00,1.4000,500.0,0.0,0.0,500.0,4000.0,3902.0,16.50,,",
+      "north,closing,2027-04-30 23:59:59,,,,,,,,,4000.0,3902.0,16.50,,",
     ]
 
     expect ledger("/bins/north/ledgers/2027-04") == north
     expect ledger("/ledgers/2027-04") == north + ledger("/bins/north2/ledgers/2027-04")
     expect ledger("/bins/north/ledgers/2027-05") == [
-      "north,opening,2027-05-01 00:00:00,,,,,,,,,4000.0,3902.0,16.50",
-      "north,withdrawal,2027-05-02 12:00:00,6,16.50,15.00,1.4000,-4000.0,-84.0,14.0,-3902.0,0.0,0.0,",
-      "north,closing,2027-05-31 23:59:59,,,,,,,,,0.0,0.0,",
+      "north,opening,2027-05-01 00:00:00,,,,,,,,,4000.0,3902.0,16.50,,",
+      "north,withdrawal,2027-05-02 12:00:00,6,16.50,15.00,1.4000,-4000.0,-84.0,14.0,-3902.0,0.0,0.0,,,",
+      "north,closing,2027-05-31 23:59:59,,,,,,,,,0.0,0.0,,,",
     ]
   })
 }
@@ -449,10 +449,11 @@ test "a ledger is a named CSV download, for a real bin and month" {
     expect sheet.body.starts_with("\u{feff}")
     expect sheet.body.lines()[0]
       == "bin,kind,time,entry,moisture,standard_moisture,shrink_factor,"
-        + "wet_bushels,shrink_bushels,adjustment,dry_bushels,bin_wet_bushels,bin_dry_bushels,bin_moisture"
+        + "wet_bushels,shrink_bushels,adjustment,dry_bushels,bin_wet_bushels,bin_dry_bushels,bin_moisture,"
+        + "corrects,reason"
 
-    expect ledger("/ledgers/0000-01")[1].ends_with(",0.0,0.0,")
-    expect ledger("/ledgers/9999-11")[0].ends_with(",4000.0,3888.0,17.00")
+    expect ledger("/ledgers/0000-01")[1].ends_with(",0.0,0.0,,,")
+    expect ledger("/ledgers/9999-11")[0].ends_with(",4000.0,3888.0,17.00,,")
     for path in ["/bins/nowhere/ledgers/2027-03", "/ledgers/2027-13", "/ledgers/9999-12"] {
       expect anonymous().get(path).status() == 404
     }
@@ -481,14 +482,14 @@ test "the months still add up after the clock was set back" {
     set_clock("2027-03-31T23:30:00Z")
     _ = deliver("north", "200", "15")
     april = ledger("/ledgers/2027-04")
-    expect ledger("/ledgers/2027-03")[1].ends_with(",0.0,0.0,")
-    expect april[0].ends_with(",0.0,0.0,") and april[3].ends_with(",300.0,300.0,15.00")
+    expect ledger("/ledgers/2027-03")[1].ends_with(",0.0,0.0,,,")
+    expect april[0].ends_with(",0.0,0.0,,,") and april[3].ends_with(",300.0,300.0,15.00,,")
   })
 }
 
-// The last three columns of each row: the bin's wet bushels, dry bushels and moisture.
+// The balance in each row: the bin's wet bushels, dry bushels and moisture.
 fn balances(month: Str) -> List<Text> {
-  ledger("/bins/north/ledgers/{month}").map(row => row.split(',').list().last_items(3).join(" "))
+  ledger("/bins/north/ledgers/{month}").map(row => row.split(',').list()[11..14].join(" "))
 }
 
 test "after the clock was set back within a month, the next opens on the bin's true moisture" {
@@ -561,10 +562,10 @@ fn with_saved_v1(scenario: fn()) {
 test "loads that an earlier build saved are read as they were" {
   with_saved_v1(() => {
     expect ledger("/ledgers/2027-01")[1..5] == [
-      "north,delivery,2027-01-07 14:32:30,1,20.00,15.00,1.4000,1000.0,70.0,0.0,930.0,1000.0,930.0,20.00",
-      "north,delivery,2027-01-07 14:32:30,2,16.00,15.00,1.4000,1000.0,14.0,0.0,986.0,2000.0,1916.0,18.00",
-      "north,withdrawal,2027-01-07 14:32:30,3,18.00,15.00,1.4000,-1500.0,-63.0,0.0,-1437.0,500.0,479.0,18.00",
-      "north,withdrawal,2027-01-07 14:32:30,4,18.00,13.00,1.4000,-100.0,-7.0,0.0,-93.0,400.0,386.0,18.00",
+      "north,delivery,2027-01-07 14:32:30,1,20.00,15.00,1.4000,1000.0,70.0,0.0,930.0,1000.0,930.0,20.00,,",
+      "north,delivery,2027-01-07 14:32:30,2,16.00,15.00,1.4000,1000.0,14.0,0.0,986.0,2000.0,1916.0,18.00,,",
+      "north,withdrawal,2027-01-07 14:32:30,3,18.00,15.00,1.4000,-1500.0,-63.0,0.0,-1437.0,500.0,479.0,18.00,,",
+      "north,withdrawal,2027-01-07 14:32:30,4,18.00,13.00,1.4000,-100.0,-7.0,0.0,-93.0,400.0,386.0,18.00,,",
     ]
 
     expect withdraw("north", "400").int_at("entry") == 5
@@ -644,7 +645,7 @@ fn expect_true_history(plain: Elevator, bin: BinId) {
         held = held_after
       }
 
-      expect cells.last_items(3).join(",") == held
+      expect cells[11..14].join(",") == held
     }
   }
 

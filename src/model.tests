@@ -153,7 +153,7 @@ fn Elevator.count_early(self, is_early: fn(Line) -> Bool) -> Int {
 pub fn Elevator.sheet(self, bin: BinId, month: Str, last_day: Int) -> List<Text> {
   start = @count_early(line => line.time.month() < month)
   end = @count_early(line => line.time.month() <= month)
-  var rows: List<Text> = ["{bin.name},opening,{month}-01 00:00:00,,,,,,,,,{@balance(bin, start)}"]
+  var rows: List<Text> = ["{bin.name},opening,{month}-01 00:00:00,,,,,,,,,{@balance(bin, start)},,"]
   for at in start..end {
     line = @lines[at]
     if line.bin != bin { continue }
@@ -163,10 +163,10 @@ pub fn Elevator.sheet(self, bin: BinId, month: Str, last_day: Int) -> List<Text>
       .join(",")
 
     labels = "{bin.name},{line.kind()},{line.time.local},{at + 1}"
-    rows.push("{labels},{percents},{bushels},{@balance(bin, at + 1)}")
+    rows.push("{labels},{percents},{bushels},{@balance(bin, at + 1)},,")
   }
 
-  rows + ["{bin.name},closing,{month}-{last_day} 23:59:59,,,,,,,,,{@balance(bin, end)}"]
+  rows + ["{bin.name},closing,{month}-{last_day} 23:59:59,,,,,,,,,{@balance(bin, end)},,"]
 }
 
 // The wet, dry and moisture cells for what a bin held after this many lines.
