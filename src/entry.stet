@@ -1,7 +1,7 @@
-// One line of the ledger.
+// One line of the ledger, which is a load or a correction of one.
 import server/store
 import ./shrink { Bushels, Moisture, Terms }
-import ./stock { Movement }
+import ./stock { Movement, Weighing }
 
 pub data Entry {
   bin: Text,
@@ -10,12 +10,41 @@ pub data Entry {
   moisture_after: Moisture?,  // the bin's blend, or none if it was left empty
 }
 
-pub type Event = | load(Booking)
+pub type Event = load(Booking) | correction(Correction)
 
 pub type Kind = delivery | withdrawal
 
 // A load as it was ticketed, with the terms that it was worked out by.
 pub data Booking { kind: Kind, terms: Terms, load: Movement }
+
+pub fn Booking.weighing(self) -> Weighing {
+  match @kind {
+    :delivery => :delivery(@load.wet, @load.moisture)
+    :withdrawal => :withdrawal(@load.wet)
+  }
+}
+
+// Any load can be voided, but none can be turned into the other kind.
+pub fn Booking.can_become(self, weighing: Weighing?) -> Bool {
+  match weighing {
+    some(:delivery(_, _)) => @kind is :delivery
+    some(:withdrawal(_)) => @kind is :withdrawal
+    none => true
+  }
+}
+
+pub type Reason = Text
+  where it.char_count() <= 200 and not it.is_blank(), "must be 1 to 200 characters, and not blank"
+
+// Gives the load that it `corrects` a new weighing, or voids it if there's none. `change` is the
+// whole difference to the bin, including what later withdrawals are now charged.
+pub data Correction { corrects: Int, weighing: Weighing?, reason: Reason, change: Change }
+
+pub type CorrectionKind = correction | void
+
+pub fn Correction.kind(self) -> CorrectionKind {
+  if @weighing is none { :void } else { :correction }
+}
 
 // What an entry adds to the columns of its bin's sheets. A withdrawal's bushels are negative.
 pub data Change { wet: Bushels, shrink: Bushels, dry: Bushels }
@@ -33,6 +62,7 @@ pub fn Booking.change(self) -> Change {
 pub fn Event.change(self) -> Change {
   match self {
     :load(booking) => booking.change()
+    :correction(correction) => correction.change
   }
 }
 

@@ -7,7 +7,7 @@ import zone { Zone }
 import server/http { Anyone, Request, Response }
 import server/sheets
 import server/verbs { Verbs }
-import ./entry { Entry }
+import ./entry { Booking, Change, Correction, Entry }
 import ./shrink { Bushels, Moisture }
 import ./state { database, Bin, State }
 
@@ -157,23 +157,35 @@ fn write_balance(
 
 fn blanks(columns: [Text]) -> List<Text> { columns.map(_ => Text("")) }
 
-// A withdrawal's bushels are negative, so that each column can be summed.
 fn write_entry(edit sheet: csv.Writer, number: Int, entry: Entry, local: Zone, balance: Balance) {
-  :load(booking) = entry.event
-  change = entry.event.change()
-  load_cells: List<Text> = [
-    "{number}",
-    "{booking.load.moisture}",
-    "{booking.terms.standard_moisture}",
-    "{booking.terms.shrink_factor}",
-    "{change.wet}",
-    "{change.shrink}",
-    "{change.adjustment()}",
-    "{change.dry}",
-  ]
+  (kind, percents, remarks) = match entry.event {
+    :load(booking) => (booking.kind.name, booking_percents(booking), blanks(correction_columns))
+    :correction(correction) =>
+      (correction.kind().name, correction_percents(correction), correction_cells(correction))
+  }
 
-  labels = label_cells(entry.bin, booking.kind.name, local, entry.at)
-  sheet.write_row(labels + load_cells + balance_cells(balance) + blanks(correction_columns))
+  load_cells = ["{number}"] + percents + change_cells(entry.event.change())
+  labels = label_cells(entry.bin, kind, local, entry.at)
+  sheet.write_row(labels + load_cells + balance_cells(balance) + remarks)
+}
+
+fn booking_percents(booking: Booking) -> List<Text> {
+  Booking { load, terms, .. } = booking
+  ["{load.moisture}", "{terms.standard_moisture}", "{terms.shrink_factor}"]
+}
+
+// A correction has no terms of its own, and has a moisture only if it gives a delivery one.
+fn correction_percents(correction: Correction) -> List<Text> {
+  [if correction.weighing is some(:delivery(_, moisture)) { "{moisture}" } else { "" }, "", ""]
+}
+
+fn correction_cells(correction: Correction) -> List<Text> {
+  ["{correction.corrects}", correction.reason]
+}
+
+// These are signed, so that each column can be summed.
+fn change_cells(change: Change) -> List<Text> {
+  ["{change.wet}", "{change.shrink}", "{change.adjustment()}", "{change.dry}"]
 }
 
 fn label_cells(name: Str, kind: Str, local: Zone, at: Moment) -> List<Text> {

@@ -5,7 +5,7 @@ import server/http { Anyone, Created, NoLimit, Reply, Request, Response }
 import server/rules
 import server/verbs { Verbs }
 import ./bins { BinView }
-import ./entry { Booking, Entry, Kind }
+import ./entry { Booking, Kind }
 import ./shrink { Amount, Bushels, Load, Moisture }
 import ./state { database, Bin, State }
 import ./stock { Movement, Refusal }
@@ -123,12 +123,8 @@ fn record(
   load: Movement,
   at: Moment,
 ) -> Ticket {
-  moisture_after = bin.stock.moisture()
   booking = Booking { kind, terms: state.terms, load }
-  entry = Entry { bin: name, at, event: :load(booking), moisture_after }
-  number = state.entries.size() + 1
-  state.entries.insert(number, entry)
-  state.bins.put(name, bin)
+  number = state.record(name, bin, :load(booking), at)
   Ticket {
     entry: number,
     at,
@@ -142,15 +138,19 @@ fn record(
   }
 }
 
-fn error_for(refusal: Refusal) -> error.Error {
+// The message begins with `preface`, which can say which load is meant.
+pub fn error_for(refusal: Refusal, preface: error.Sentence = "") -> error.Error {
   match refusal {
     :too_wet => error.new(
       422,
-      "At that moisture the load would shrink by more than its size.",
+      "{preface}At that moisture the load would shrink by more than its size.",
       code: "too_wet",
     )
-    :bin_full =>
-      error.conflict("That's more than a bin can be recorded as holding.", code: "bin_full")
-    :not_enough_wet => error.conflict("The bin doesn't hold that much.", code: "not_enough_grain")
+    :bin_full => error.conflict(
+      "{preface}That's more than a bin can be recorded as holding.",
+      code: "bin_full",
+    )
+    :not_enough_wet =>
+      error.conflict("{preface}The bin doesn't hold that much.", code: "not_enough_grain")
   }
 }

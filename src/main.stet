@@ -11,6 +11,7 @@ import server/config
 import server/http
 import server/saved_state
 import ./bins
+import ./corrections
 import ./ledgers
 import ./loads
 import ./screen
@@ -20,6 +21,7 @@ import ./terms
 fn add_routes(edit router: http.Router<()>) {
   bins.add_routes(edit router)
   loads.add_routes(edit router)
+  corrections.add_routes(edit router)
   terms.add_routes(edit router)
   ledgers.add_routes(edit router)
   screen.add_routes(edit router)

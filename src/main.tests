@@ -581,6 +581,105 @@ test "the manager's page and its script are served" {
   })
 }
 
+// A withdrawal's correction has no moisture.
+fn figures(wet: Str, moisture: Str, reason: Str) -> Text {
+  moisture_field = if moisture == "" { "" } else { "\"moisture\":{moisture}," }
+  "\{\"wet_bushels\":{wet},{moisture_field}\"reason\":{json.quote(reason)}}"
+}
+
+fn correct(entry: Int, wet: Str, moisture: Str = "", reason: Str = "mistyped") -> Reply {
+  anonymous().post("/loads/{entry}/corrections", figures(wet, moisture, reason))
+}
+
+fn void(entry: Int, reason: Str = "mistyped") -> Reply {
+  anonymous().post("/loads/{entry}/void", json.object().put("reason", reason).finish())
+}
+
+// A correction's changes to wet bushels, shrink, adjustment and dry bushels, or why it was refused.
+fn changes(reply: Reply) -> Text {
+  if reply.status() != 201 { return refusal(reply) }
+  fields: List<Text> = ["wet_bushels", "shrink_bushels", "adjustment", "dry_bushels"]
+  fields.map(field => reply.json_at(field)).join(" ")
+}
+
+fn extremes(bin: Str) -> Text {
+  shown = anonymous().get("/bins/{bin}")
+  "{shown.json_at("lowest_moisture")} {shown.json_at("highest_moisture")}"
+}
+
+// North's second delivery should have been at 20%.
+fn mistype_north() {
+  _ = add_bin("north")
+  _ = deliver("north", "3000", "16")
+  _ = deliver("north", "1000", "0.20")
+  _ = withdraw("north", "500")
+  expect holdings("north") == "3500.0 3458.0 12.05"
+}
+
+test "a corrected moisture mends the bin, is shown live, and is kept through a restart" {
+  with_server(() => {
+    mistype_north()
+    live = anonymous().stream("/live")
+    _ = next_view(live)
+    office = anonymous().with_header("idempotency-key", "correction-1")
+    body = figures("1000", "20", "meter read 20")
+    receipt = office.post("/loads/2/corrections", body)
+    bin = `{"name":"north","wet_bushels":3500.0,"dry_bushels":3402.0,"moisture":17.00,"lowest_moisture":16.00,"highest_moisture":20.00}`
+    expect receipt.status() == 201 and receipt.text_at("at").starts_with("2027-03-01T09:")
+    expect receipt.body
+      == `{"entry":4,"at":`
+        + receipt.json_at("at")
+        + `,"kind":"correction","corrects":2,"reason":"meter read 20","wet_bushels":0.0,`
+        + `"shrink_bushels":56.0,"adjustment":0.0,"dry_bushels":-56.0,"bin":`
+        + bin
+        + "}"
+    expect next_view(live).json_at("bins.0") == bin
+
+    power_loss()
+    start([])
+    expect anonymous().get("/bins/north").body == bin
+    retry = office.post("/loads/2/corrections", body)
+    expect retry.status() == 201 and retry.body == receipt.body
+    expect withdraw("north", "1").int_at("entry") == 5
+  })
+}
+
+test "a correction is a row in its own month, and leaves its load's month as it was" {
+  with_server(() => {
+    mistype_north()
+    march = anonymous().get("/ledgers/2027-03").body
+    set_clock("2027-04-10T12:00:00Z")
+    _ = correct(2, "1000", "20", "meter read 20")
+    expect anonymous().get("/ledgers/2027-03").body == march
+    expect balances("2027-03").last() == some("3500.0 3458.0 12.05")
+    expect ledger("/ledgers/2027-04") == [
+      "north,opening,2027-04-01 00:00:00,,,,,,,,,3500.0,3458.0,12.05,,",
+      "north,correction,2027-04-10 12:00:00,4,20.00,,,0.0,56.0,0.0,-56.0,3500.0,3402.0,17.00,2,meter read 20",
+      "north,closing,2027-04-30 23:59:59,,,,,,,,,3500.0,3402.0,17.00,,",
+    ]
+  })
+}
+
+test "a voided load is forgotten by its bin, until a correction brings it back" {
+  with_server(() => {
+    fill("north", ["16", "24"])
+    receipt = void(2, `=SUM(A1), "wrong bin"`)
+    expect receipt.int_at("entry") == 3 and receipt.text_at("kind") == "void"
+    expect changes(receipt) == "-1000.0 -126.0 0.0 -874.0"
+    expect holdings("north") == "1000.0 986.0 16.00" and extremes("north") == "16.00 16.00"
+    expect ledger("/ledgers/2027-03")[3]
+      .ends_with(`,3,,,,-1000.0,-126.0,0.0,-874.0,1000.0,986.0,16.00,2,'=SUM(A1), "wrong bin"`)
+
+    expect changes(void(2)) == "409 no_change"
+    expect changes(correct(2, "1000", "24")) == "1000.0 126.0 0.0 874.0"
+    expect holdings("north") == "2000.0 1860.0 20.00"
+    expect changes(correct(2, "1000", "24")) == "409 no_change"
+    for entry in [3, 99, 0, -1] {
+      expect correct(entry, "1000", "24").status() == 404 and void(entry).status() == 404
+    }
+  })
+}
+
 // These are in the model's units. The wettest loads are too wet for the steepest factors.
 type Tenths = Int where 1 <= it <= 20_000
 type Reading = Int where 0 <= it <= 4_000

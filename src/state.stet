@@ -2,7 +2,8 @@
 import server/saved_state { Tx }
 import server/store
 import ./blend { Blend }
-import ./entry { Booking, Entry }
+import ./entry { Booking, Correction, Entry, Event }
+import ./history { Reworked }
 import ./shrink { usual_terms, Load, Terms }
 import ./stock { Movement, Stock }
 
@@ -26,6 +27,21 @@ pub State is store.Tables
 
 // A number that rises with each change to the bins, as `rules` shows.
 pub fn State.revision(self) -> Int { @bins.size() + @entries.size() }
+
+// Saves the next entry along with the bin as it left it, and returns the entry's number.
+pub fn State.record(edit self, name: Str, bin: Bin, take event: Event, at: Moment) -> Int {
+  number = @entries.size() + 1
+  @entries.insert(number, Entry { bin: name, at, event, moisture_after: bin.stock.moisture() })
+  @bins.put(name, bin)
+  number
+}
+
+// What each of a bin's entries recorded, with its number, in order.
+pub fn State.events_of(self, name: Str) -> List<(Int, Event)> {
+  @entries
+    .all_with_key(it => it.bin, name)
+    .map(row => (row.key(), row.read(entry => copy entry.event)))
+}
 
 pub const database = saved_state.Database<State>.new()
 
@@ -56,7 +72,7 @@ pub State is saved_state.Stored {
     entries_stay = entries.all_old_rows(before.entries, _ => false)
     kept_entries_stay = tx.keeps_rule("an entry is never edited or removed", entries_stay)
 
-    // **A fixed record.** A load that was recorded stays as it was.
+    // **A fixed record.** An entry that was recorded stays as it was.
     proved require kept_entries_stay
 
     dry_adds_up = entries.totals_match(
@@ -70,7 +86,7 @@ pub State is saved_state.Stored {
 
     kept_dry_adds_up = tx.keeps_rule("a bin's dry bushels are the sum of its entries", dry_adds_up)
 
-    // **The books balance.** Dry bushels are the deliveries' minus the withdrawals'.
+    // **The books balance.** Dry bushels are the deliveries' minus the withdrawals', as corrected.
     proved require kept_dry_adds_up
 
     wet_adds_up = entries.totals_match(
@@ -129,6 +145,19 @@ pub State is saved_state.Stored {
     // **A true blend.** Its average and its extremes come from the loads that were recorded.
     proved require kept_blend_follows
 
+    reworks_its_bin = entries.all_changes(before.entries, (_, _, new_entry) => {
+      entry = new_entry else return true
+      :correction(correction) = entry.event else return true
+      bin = bins.get(entry.bin) else return false
+      entries.size() == before.entries.size() + 1
+        and is_reworked_by(correction, before, entry.bin, bin.stock)
+    })
+
+    kept_reworks_its_bin = tx.keeps_rule("a correction reworks its load's bin", reworks_its_bin)
+
+    // **As if right from the start.** It's the only entry in its change, so it misses no other.
+    proved require kept_reworks_its_bin
+
     notes_the_blend = entries.all_changes(before.entries, (_, _, new_entry) => {
       entry = new_entry else return true
       bin = bins.get(entry.bin) else return false
@@ -139,8 +168,13 @@ pub State is saved_state.Stored {
     proved require kept_notes_the_blend
 
     // By the totals above, wet bushels only move with an entry. So this covers the rest of a stock.
-    needs_entry = bins.all_changes(before.bins, (_, old_bin, new_bin) => {
-      old_bin?.stock.wet != new_bin?.stock.wet or old_bin?.stock == new_bin?.stock
+    // Only a correction can change that and leave the wet bushels as they were.
+    needs_entry = bins.all_changes(before.bins, (name, old_bin, new_bin) => {
+      old_bin?.stock.wet != new_bin?.stock.wet
+        or old_bin?.stock == new_bin?.stock
+        or (entries.get(before.entries.size() + 1) is some(entry)
+          and entry.bin == name
+          and entry.event is :correction(_))
     })
 
     kept_needs_entry = tx.keeps_rule("a bin's stock changes only with an entry", needs_entry)
@@ -153,7 +187,7 @@ pub State is saved_state.Stored {
     // **No silent change.** The live screen watches the revision.
     proved require kept_screen_is_told
 
-    // The sheets rely on the numbers for the order that loads were recorded in.
+    // The sheets rely on the numbers for the order that entries were recorded in.
     in_turn = entries.all_changes(before.entries, (number, _, _) => {
       before.entries.size() < number <= entries.size()
     })
@@ -162,7 +196,7 @@ pub State is saved_state.Stored {
     proved require kept_in_turn
 
     dated_now = entries.all_new_values(before.entries, entry => entry.at, at => at == tx.now)
-    kept_dated_now = tx.keeps_rule("a load is dated when it's recorded", dated_now)
+    kept_dated_now = tx.keeps_rule("an entry is dated when it's recorded", dated_now)
     proved require kept_dated_now
   }
 }
@@ -177,6 +211,21 @@ fn is_blended_by(booking: Booking, held: Stock, left: Stock) -> Bool {
     (:delivery, some(blend)) => left.blend == some(blend.mixed(Load(held.wet), wet, moisture))
     (:withdrawal, _) => left.wet == 0 or left.blend == held.blend
   }
+}
+
+// Whether a correction is of a load in the bin with this name, and books and leaves just what comes
+// of working that bin out again from the start.
+fn is_reworked_by(correction: Correction, before: State, name: Str, left: Stock) -> Bool {
+  Correction { corrects, weighing, change, .. } = correction
+  corrected = before.entries.get(corrects) else return false
+  :load(booking) = corrected.event else return false
+  if corrected.bin != name or not booking.can_become(weighing) { return false }
+  held = before.bins.get(name) else return false
+  right = history.rework(before.events_of(name), held.stock, corrects, weighing) catch _ {
+    return false
+  }
+
+  right == Reworked { stock: left, change }
 }
 
 // Whether a load's dry bushels are right, given the stock that it `left` in its bin. A withdrawal

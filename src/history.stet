@@ -1,0 +1,43 @@
+// How a bin's loads stand after its corrections, and what one more correction would do to it.
+import ./entry { Change, Event }
+import ./replay { replay, Standing }
+import ./stock { Stock, Weighing }
+
+// Returns a bin's loads in the order recorded, each as its latest correction left it. `events` has
+// all of that bin's entries in order, with their numbers.
+pub fn as_they_stand(events: [(Int, Event)]) -> List<Standing> {
+  var latest = Map<Int, Weighing?>()
+  for (_, event) in events {
+    if event is :correction(correction) { latest[correction.corrects] = correction.weighing }
+  }
+
+  events.filter_map(((number, event)) => {
+    :load(booking) = event else return none
+    weighing = if latest.get(number) is some(corrected) { corrected } else { booking.weighing() }
+    Standing { entry: number, terms: booking.terms, weighing }
+  })
+}
+
+// What a bin holds after a correction, and what that correction has to book to get it there.
+pub data Reworked { stock: Stock, change: Change }
+
+pub data NoChange {}
+
+// Works out a bin that has `held` again, as if load `number` had had this weighing from the start,
+// or had never been recorded if there's none.
+pub fn rework(events: [(Int, Event)], held: Stock, number: Int, weighing: Weighing?) -> Reworked {
+  var loads = as_they_stand(events)
+  at = loads.find_where(load => load.entry == number)
+    else panic("a load is among its bin's entries")
+  if loads[at].weighing == weighing { fail NoChange {} }
+  loads[at].weighing = weighing
+
+  right = replay(loads)
+  change = Change {
+    wet: right.stock.wet - held.wet,
+    shrink: right.shrink - events.sum(((_, event)) => event.change().shrink),
+    dry: right.stock.dry - held.dry,
+  }
+
+  Reworked { stock: right.stock, change }
+}
