@@ -1,21 +1,66 @@
-// The routes that correct or void a load.
+// The routes that correct or void a load, and show how it stands.
 import error
 import json { Json }
 import server/http { Anyone, Created, NoLimit, Reply, Request, Response }
 import server/rules
 import server/verbs { Verbs }
 import ./bins { BinView }
-import ./entry { Correction, CorrectionKind, Entry, Reason }
+import ./entry { Correction, Booking, CorrectionKind, Entry, Kind, Reason }
 import ./history { NoChange }
 import ./loads
 import ./replay { Refused }
-import ./shrink { Bushels, Load, Moisture }
+import ./shrink { Amount, Bushels, Load, Moisture }
 import ./state { database, Bin, State }
-import ./stock { Weighing }
+import ./stock { Movement, Weighing }
 
 pub fn add_routes(edit router: http.Router<()>) {
+  router.read("GET /loads/:entry", show)
   router.write("POST /loads/:entry/corrections", correct)
   router.write("POST /loads/:entry/void", void)
+}
+
+// A correction's number isn't a load's, so it gets 404 too.
+fn find_load(state: State, number: Int) -> (Entry, Booking) {
+  entry = error.found(state.entries.get(number))
+  :load(booking) = entry.event else fail error.not_found()
+  (entry, booking)
+}
+
+data Figures {
+  wet_bushels: Load,
+  moisture: Moisture,
+  shrink_bushels: Amount,
+  adjustment: Bushels,
+  dry_bushels: Amount,
+}
+
+fn Figures.of(load: Movement) -> Figures {
+  Figures {
+    wet_bushels: load.wet,
+    moisture: load.moisture,
+    shrink_bushels: load.shrink,
+    adjustment: load.adjustment(),
+    dry_bushels: load.dry,
+  }
+}
+
+// `now` is null if the load is voided.
+data LoadView { entry: Int, at: Moment, kind: Kind, bin: Text, recorded: Figures, now: Figures? }
+
+LoadView is Json { writes_null = true }
+
+fn show(_: Anyone, request: Request, entry: Int) -> LoadView {
+  database.read(request, state => {
+    (found, booking) = find_load(state, entry)
+    LoadView {
+      entry,
+      at: found.at,
+      kind: booking.kind,
+      bin: found.bin,
+      recorded: Figures.of(booking.load),
+      now: history.load_now(state.events_of(found.bin), entry).map(load => Figures.of(load)),
+    }
+  })
 }
 
 data RightFigures { wet_bushels: Load, moisture: Moisture?, reason: Reason }
@@ -63,8 +108,8 @@ fn book_correction(
   reason: Reason,
   at: Moment,
 ) -> Receipt {
-  Entry { bin: name, event, .. } = error.found(state.entries.get(corrects))
-  :load(booking) = event else fail error.not_found()
+  (corrected, booking) = find_load(state, corrects)
+  name = corrected.bin
   if not booking.can_become(weighing) {
     fail error.bad_request("A delivery needs a moisture, and a withdrawal can't have one.")
   }

@@ -1,7 +1,7 @@
 // How a bin's loads stand after its corrections, and what one more correction would do to it.
 import ./entry { Change, Event }
 import ./replay { replay, Standing }
-import ./stock { Stock, Weighing }
+import ./stock { Movement, Stock, Weighing }
 
 // Returns a bin's loads in the order recorded, each as its latest correction left it. `events` has
 // all of that bin's entries in order, with their numbers.
@@ -18,6 +18,23 @@ pub fn as_they_stand(events: [(Int, Event)]) -> List<Standing> {
   })
 }
 
+fn position_of(loads: [Standing], number: Int) -> Int {
+  loads.find_where(load => load.entry == number) else panic("a load is among its bin's entries")
+}
+
+// The figures that load `number` has today, or none if it's voided.
+pub fn load_now(events: [(Int, Event)], number: Int) -> Movement? {
+  loads = as_they_stand(events)
+  at = position_of(loads, number)
+  weighing = try loads[at].weighing
+  {
+    var stock = replay(loads[..at]).stock
+    stock.book(loads[at].terms, weighing)
+  } catch _ {
+    panic("no correction leaves a load that would be refused")
+  }
+}
+
 // What a bin holds after a correction, and what that correction has to book to get it there.
 pub data Reworked { stock: Stock, change: Change }
 
@@ -27,8 +44,7 @@ pub data NoChange {}
 // or had never been recorded if there's none.
 pub fn rework(events: [(Int, Event)], held: Stock, number: Int, weighing: Weighing?) -> Reworked {
   var loads = as_they_stand(events)
-  at = loads.find_where(load => load.entry == number)
-    else panic("a load is among its bin's entries")
+  at = position_of(loads, number)
   if loads[at].weighing == weighing { fail NoChange {} }
   loads[at].weighing = weighing
 

@@ -607,6 +607,14 @@ fn extremes(bin: Str) -> Text {
   "{shown.json_at("lowest_moisture")} {shown.json_at("highest_moisture")}"
 }
 
+// A load's wet bushels, moisture, shrink, adjustment and dry bushels, as `recorded` or `now`.
+fn load_as(when: Str, entry: Int) -> Text {
+  shown = anonymous().get("/loads/{entry}")
+  if shown.json_at(when) == "null" { return "null" }
+  fields: List<Text> = ["wet_bushels", "moisture", "shrink_bushels", "adjustment", "dry_bushels"]
+  fields.map(field => shown.json_at("{when}.{field}")).join(" ")
+}
+
 // North's second delivery should have been at 20%.
 fn mistype_north() {
   _ = add_bin("north")
@@ -634,10 +642,18 @@ test "a corrected moisture mends the bin, is shown live, and is kept through a r
         + bin
         + "}"
     expect next_view(live).json_at("bins.0") == bin
+    load = anonymous().get("/loads/3")
+    expect load.body
+      == `{"entry":3,"at":`
+        + load.json_at("at")
+        + `,"kind":"withdrawal","bin":"north",`
+        + `"recorded":{"wet_bushels":500.0,"moisture":12.05,"shrink_bushels":0.0,"adjustment":0.0,"dry_bushels":500.0},`
+        + `"now":{"wet_bushels":500.0,"moisture":17.00,"shrink_bushels":14.0,"adjustment":0.0,"dry_bushels":486.0}}`
 
     power_loss()
     start([])
     expect anonymous().get("/bins/north").body == bin
+    expect anonymous().get("/loads/3").body == load.body
     retry = office.post("/loads/2/corrections", body)
     expect retry.status() == 201 and retry.body == receipt.body
     expect withdraw("north", "1").int_at("entry") == 5
@@ -670,13 +686,53 @@ test "a voided load is forgotten by its bin, until a correction brings it back" 
     expect ledger("/ledgers/2027-03")[3]
       .ends_with(`,3,,,,-1000.0,-126.0,0.0,-874.0,1000.0,986.0,16.00,2,'=SUM(A1), "wrong bin"`)
 
+    expect load_as("now", 2) == "null" and load_as("recorded", 2) == "1000.0 24.00 126.0 0.0 874.0"
     expect changes(void(2)) == "409 no_change"
     expect changes(correct(2, "1000", "24")) == "1000.0 126.0 0.0 874.0"
     expect holdings("north") == "2000.0 1860.0 20.00"
     expect changes(correct(2, "1000", "24")) == "409 no_change"
     for entry in [3, 99, 0, -1] {
+      expect anonymous().get("/loads/{entry}").status() == 404
       expect correct(entry, "1000", "24").status() == 404 and void(entry).status() == 404
     }
+  })
+}
+
+fn expect_each_load_keeps_its_terms() {
+  expect changes(correct(2, "1100", "16")) == "100.0 3.6 0.0 96.4"
+  expect holdings("north") == "500.0 482.4 17.90"
+  expect load_as("now", 2) == "1100.0 16.00 15.4 0.0 1084.6"
+  expect load_as("now", 3) == "1500.0 17.90 60.9 0.0 1439.1"
+  expect load_as("now", 4) == "100.0 17.90 6.9 0.0 93.1"
+}
+
+test "later withdrawals are charged afresh, each under the terms that it was recorded under" {
+  with_server(() => {
+    fill("north", ["20", "16"])
+    _ = withdraw("north", "1500")
+    _ = anonymous().put("/terms", `{"standard_moisture":13,"shrink_factor":1.4}`)
+    _ = withdraw("north", "100")
+    expect_each_load_keeps_its_terms()
+  })
+}
+
+test "a load that an earlier build saved can be corrected" {
+  with_saved_v1(() => {
+    expect_each_load_keeps_its_terms()
+    kill()
+    start([])
+    expect load_as("recorded", 2) == "1000.0 16.00 14.0 0.0 986.0"
+    expect load_as("now", 2) == "1100.0 16.00 15.4 0.0 1084.6"
+  })
+}
+
+test "an adjustment goes when the load that called for it is corrected" {
+  with_server(() => {
+    fill("north", ["10", "20"])
+    expect withdraw("north", "2000").json_at("adjustment") == "-70.0"
+    expect changes(correct(1, "1000", "16")) == "0.0 -70.0 -70.0 0.0"
+    expect holdings("north") == "0.0 0.0 null"
+    expect load_as("now", 3) == "2000.0 18.00 84.0 0.0 1916.0"
   })
 }
 
