@@ -736,6 +736,161 @@ test "an adjustment goes when the load that called for it is corrected" {
   })
 }
 
+test "a bin that no longer ran empty goes on counting its earlier grain" {
+  with_server(() => {
+    fill("north", ["20"])
+    _ = withdraw("north", "1000")
+    _ = deliver("north", "1000", "14")
+    expect changes(correct(2, "500")) == "500.0 35.0 0.0 465.0"
+    expect holdings("north") == "1500.0 1465.0 16.00" and extremes("north") == "14.00 20.00"
+    expect changes(void(2)) == "500.0 35.0 0.0 465.0"
+    expect holdings("north") == "2000.0 1930.0 17.00"
+  })
+}
+
+test "a correction can leave the bushels as they were, and still move the blend" {
+  with_server(() => {
+    fill("north", ["10"])
+    expect changes(correct(1, "1000", "10")) == "409 no_change"
+    expect changes(correct(1, "1000", "12")) == "0.0 0.0 0.0 0.0"
+    expect holdings("north") == "1000.0 1000.0 12.00"
+  })
+}
+
+fn expect_refusal(reply: Reply, why: Str, load: Int) {
+  expect refusal(reply) == why and reply.text_at("message").starts_with("Load {load} ")
+}
+
+test "a correction is refused if a load would have been, whatever came in later" {
+  with_server(() => {
+    fill("north", ["16"])
+    _ = withdraw("north", "900")
+    _ = deliver("north", "5000", "16")
+    for reply in [correct(1, "899.9", "16"), void(1), correct(2, "1000.1")] {
+      expect_refusal(reply, "409 not_enough_grain", 2)
+    }
+
+    expect_refusal(correct(1, each("1000", "1"), "90"), "422 too_wet", 1)
+    expect_refusal(correct(1, "100000000", "16"), "409 bin_full", 3)
+    for reply in [correct(1, "1000"), correct(2, "900", "16"), void(3, " ")] {
+      expect reply.status() == 400
+    }
+
+    receipt = correct(1, "900", "18")
+    expect receipt.int_at("entry") == 4 and changes(receipt) == "-100.0 -1.4 0.0 -98.6"
+    expect holdings("north") == "5000.0 4930.0 16.00" and extremes("north") == "16.00 16.00"
+  })
+}
+
+test "a correction is refused if it makes a later withdrawal too wet for its own terms" {
+  with_server(() => {
+    fill("north", ["16"])
+    _ = anonymous().put("/terms", `{"standard_moisture":15,"shrink_factor":50}`)
+    _ = withdraw("north", "100")
+    _ = anonymous().put("/terms", `{"standard_moisture":15,"shrink_factor":1.4}`)
+    expect_refusal(correct(1, "1000", "17.01"), "422 too_wet", 2)
+  })
+}
+
+test "a correction that makes no sense is refused, and changes nothing" {
+  with_server(() => {
+    mistype_north()
+    for wet in ["0", "-1", "0.05", "100000000.1", "1e30", "null"] {
+      expect correct(1, wet, "15").status() == 400 and correct(3, wet).status() == 400
+    }
+
+    for moisture in ["-0.01", "15.005", "100.01", "null"] {
+      expect correct(each(1, 3), "600", moisture).status() == 400
+    }
+
+    for reason in ["", "   ", "\t\n", "\u{a0}", "é".repeat(201)] {
+      expect correct(3, "600", reason: reason).status() == 400 and void(3, reason).status() == 400
+    }
+
+    expect anonymous().post("/loads/3/corrections", `{"wet_bushels":600}`).status() == 400
+    for body in ["\{}", `{"reason":"why","wet_bushels":600}`] {
+      expect anonymous().post("/loads/3/void", body).status() == 400
+    }
+
+    expect anonymous().get("/loads/first").status() == 404
+    expect withdraw("north", "3500").int_at("entry") == 4
+  })
+}
+
+test "the longest reason is kept, and its answer is given again to a retry" {
+  reason = each("a", "🌽", "\u{1}", "\"", "<").repeat(200)
+  with_server(() => {
+    fill("n".repeat(40), ["16"])
+    office = anonymous().with_header("idempotency-key", "correction-1")
+    body = figures("100000000", "80", reason)
+    receipt = office.post("/loads/1/corrections", body)
+    expect receipt.text_at("reason") == reason
+    expect office.post("/loads/1/corrections", body).body == receipt.body
+    expect refusal(office.post("/loads/1/void", `{"reason":"why"}`)) == "409 key_reused"
+  })
+}
+
+test "a spreadsheet is never given a reason that it would run or convert" {
+  (reason, cell) = each(
+    ("=1+1", "'=1+1"),
+    ("+A1", "'+A1"),
+    ("-A1", "'-A1"),
+    ("-1+1", "'-1+1"),
+    ("+1 555 0100", "'+1 555 0100"),
+    ("@SUM(A1)", "'@SUM(A1)"),
+    ("\t=A1", "'\t'=A1"),
+    ("wet;=A1", "wet;'=A1"),
+    ("wet\r\n=A1", "wet\r\n'=A1"),
+    ("007", "'007"),
+    ("wet, \"very\"\nwet", "wet, \"very\"\nwet"),
+  )
+
+  with_server(() => {
+    fill("north", ["16"])
+    expect void(1, reason).text_at("reason") == reason
+    rows = csv.rows(anonymous().get("/ledgers/2027-03").body, ',')
+    expect rows.size == 5 and rows[3].size == 16 and rows[3][15] == cell
+  })
+}
+
+test "a reason that has a space before its sign is quoted, so that the space keeps it text" {
+  with_server(() => {
+    fill("north", ["16"])
+    _ = void(1, " =A1")
+    expect anonymous().get("/ledgers/2027-03").body.contains(`," =A1"`)
+  })
+}
+
+test "of a void and a truck that come together for the same grain, only one gets it" {
+  with_server(() => {
+    fill("north", ["16", "20"])
+    statuses = simulate(only: [], () => tasks.map_index(3, caller => match caller {
+      0 => correct(1, "1000", "18").status()
+      1 => void(2).status()
+      else => withdraw("north", "1500").status()
+    }))
+
+    expect statuses[0] == 201 and statuses[1..].sorted() == [201, 409]
+    expect holdings("north")
+      == if statuses[1] == 201 { "1000.0 958.0 18.00" } else { "500.0 472.0 19.00" }
+  })
+}
+
+test "whatever fails, a correction or a void that's sent again under its key is recorded once" {
+  (path, body, expected) = each(
+    ("/loads/2/corrections", figures("1000", "20", "mistyped"), "3500.0 3402.0 17.00"),
+    ("/loads/2/void", Text(`{"reason":"wrong bin"}`), "2500.0 2465.0 16.00"),
+  )
+
+  with_server(() => {
+    mistype_north()
+    office = anonymous().with_header("idempotency-key", "correction-1")
+    _ = simulate(() => office.post(path, body))
+    expect office.post(path, body).int_at("entry") == 4
+    expect holdings("north") == expected
+  })
+}
+
 // These are in the model's units. The wettest loads are too wet for the steepest factors.
 type Tenths = Int where 1 <= it <= 20_000
 type Reading = Int where 0 <= it <= 4_000

@@ -1,7 +1,8 @@
 // Each test breaks a rule in `State.rules` on purpose, so that it's noticed if the rule is
 // weakened.
-import ./entry { Kind }
+import ./entry { Change, Kind }
 import ./shrink { Moisture, ShrinkFactor }
+import ./stock { Weighing }
 
 const no_time = Moment.epoch()
 
@@ -200,4 +201,74 @@ test "entries are numbered in turn" {
 test "a load can't be dated earlier or later" {
   shift = each(-1ms, 1ms)
   expect broken_by_delivery(entry => { entry.at += shift }).contains("when it's recorded")
+}
+
+// Corrects north's second load to 1,000 bushels at this moisture, and tampers with what's saved.
+fn correct_north(edit state: State, moisture: Moisture, tamper: fn(edit Correction, edit Stock)) {
+  held = state.bins.get("north") else panic("north exists")
+  weighing = Weighing.delivery(1000.0, moisture)
+  right = history.rework(state.events_of("north"), held.stock, 2, weighing)
+  var stock = copy right.stock
+  var correction = Correction { corrects: 2, weighing, reason: "mistyped", change: right.change }
+  tamper(edit correction, edit stock)
+  _ = state.record("north", Bin { stock }, :correction(correction), no_time)
+}
+
+fn broken_by_correction(tamper: fn(edit Correction, edit Stock)) -> Text {
+  broken_by(state => correct_north(edit state, 22.00, tamper))
+}
+
+test "a correction books and leaves just what comes of working its bin out again" {
+  expect broken_by_correction((_, _) => {}) == ""
+  expect broken_by_correction((it, _) => { it.change.dry += 0.1 }).contains("dry bushels")
+  expect broken_by_correction((it, _) => { it.change.wet += 0.1 }).contains("wet bushels")
+  expect broken_by_correction((it, _) => { it.change.shrink += 0.1 }).contains("reworks")
+  expect broken_by_correction((it, _) => { it.weighing = none }).contains("reworks")
+  expect broken_by_correction((it, _) => { it.corrects = each(1, 3, 99) }).contains("reworks")
+  expect broken_by_correction((_, stock) => { stock = stock_of(17.00, 21.00) }).contains("reworks")
+}
+
+test "a correction can't change nothing, change a load's kind, or be booked in another bin" {
+  (name, weighing, stock, change) = each(
+    (
+      "north",
+      Weighing.delivery(1000.0, 20.00),
+      stock_of(16.00, 20.00),
+      Change { wet: 0, shrink: 0, dry: 0 },
+    ),
+    (
+      "north",
+      Weighing.withdrawal(1000.0),
+      Stock.empty(),
+      Change { wet: -2000.0, shrink: -84.0, dry: -1916.0 },
+    ),
+    (
+      "south",
+      Weighing.delivery(1000.0, 22.00),
+      Stock.empty(),
+      Change { wet: 0, shrink: 0, dry: 0 },
+    ),
+  )
+
+  correction = Correction { corrects: 2, weighing, reason: "mistyped", change }
+  broken = broken_by(state => {
+    _ = state.record(name, Bin { stock }, :correction(correction), no_time)
+  })
+
+  expect broken.contains("reworks")
+}
+
+test "a correction doesn't let another bin's blend change" {
+  var before = filled(), south = Stock.empty()
+  load = south.deliver(usual_terms, 100.0, 10.00)
+  booking = Booking { kind: :delivery, terms: usual_terms, load }
+  _ = before.record("south", Bin { stock: south }, :load(booking), no_time)
+  broken = broken_from(before, state => {
+    correct_north(edit state, 22.00, (_, _) => {})
+    var stock = Stock.empty()
+    _ = stock.deliver(usual_terms, 100.0, 11.00)
+    state.bins.put("south", Bin { stock })
+  })
+
+  expect broken.contains("only with an entry")
 }
