@@ -900,6 +900,8 @@ type Action =
   | deliver(BinId, Tenths, Reading)
   | withdraw(BinId, Tenths)
   | leave(BinId, u8)  // Withdraws all but this many tenths, since charges are adjusted there.
+  | correct(u8, Tenths, Reading)  // This and `void` pick an entry by counting round the ledger.
+  | void(u8)
   | set_terms(Reading, Factor)
   | set_clock(model.Time)
   | power_cut
@@ -919,6 +921,43 @@ fn withdraw_from_both(edit plain: Elevator, bin: BinId, wet: Int) {
   expect outcome(withdraw(bin.name, fixed(wet, 1))) == plain.withdraw(bin, wet)
 }
 
+const receipt_fields: List<Text> = [
+  "entry", "kind", "corrects", "wet_bushels", "shrink_bushels", "adjustment", "dry_bushels", "bin",
+]
+
+fn correction_outcome(reply: Reply) -> Text {
+  if reply.status() == 201 {
+    return "201 {receipt_fields.map(field => reply.json_at(field)).join(" ")}"
+  }
+
+  named = reply.text_at("message").words().filter(word => word.to_int() is not none)
+  refusal(reply) + named.map(number => " {number}").join("")
+}
+
+// The entry may be a correction's, or the one that's next to be recorded.
+fn correct_in_both(edit plain: Elevator, pick: u8, right: (Int, Int)?) {
+  entry = 1 + pick % (plain.entries() + 1)
+  reason = "slip {pick}"
+  reply = match right {
+    some((wet, _)) if plain.is_withdrawal(entry) => correct(entry, fixed(wet, 1), reason: reason)
+    some((wet, moisture)) => correct(entry, fixed(wet, 1), fixed(moisture, 2), reason)
+    none => void(entry, reason)
+  }
+
+  expect correction_outcome(reply) == plain.correct(entry, right, reason)
+}
+
+fn load_outcome(entry: Int) -> Text {
+  shown = anonymous().get("/loads/{entry}")
+  if shown.status() != 200 { return refusal(shown) }
+  both = ["recorded", "now"].map(when => {
+    if shown.json_at(when) == "null" { return Text("null") }
+    ticket_fields[2..7].map(field => shown.json_at("{when}.{field}")).join(" ")
+  })
+
+  "{shown.text_at("kind")} {shown.text_at("bin")} {both.join(" ")}"
+}
+
 fn act_on_both(edit plain: Elevator, action: Action) {
   set_clock(plain.time.utc)
   match action {
@@ -928,6 +967,8 @@ fn act_on_both(edit plain: Elevator, action: Action) {
     }
     :withdraw(bin, wet) => withdraw_from_both(edit plain, bin, wet)
     :leave(bin, left) => withdraw_from_both(edit plain, bin, max(plain.held(bin).wet - left, 1))
+    :correct(pick, wet, moisture) => correct_in_both(edit plain, pick, (wet, moisture))
+    :void(pick) => correct_in_both(edit plain, pick, none)
     :set_terms(standard, factor) => {
       body = "\{\"standard_moisture\":{fixed(standard, 2)},\"shrink_factor\":{fixed(factor, 4)}}"
       expect anonymous().put("/terms", body).body == body
@@ -942,15 +983,15 @@ fn act_on_both(edit plain: Elevator, action: Action) {
   }
 }
 
-// Whichever month a load is put in, a bin's sheets have to list each of its loads once and in turn,
-// and every balance has to be what the bin really held at that point.
+// Whichever month an entry is put in, a bin's sheets have to list each of its entries once and in
+// turn, and every balance has to be what the bin really held at that point.
 fn expect_true_history(plain: Elevator, bin: BinId) {
   var unlisted = plain.history(bin).reversed(), held = "0.0,0.0,"
   for (month, _) in model.months {
     for row in ledger("/bins/{bin.name}/ledgers/{month}") {
       cells = row.split(',').list()
       if cells[3].to_int() is some(listed) {
-        (number, held_after) = unlisted.pop() else panic("a load is listed twice")
+        (number, held_after) = unlisted.pop() else panic("an entry is listed twice")
         expect listed == number
         held = held_after
       }
@@ -962,7 +1003,7 @@ fn expect_true_history(plain: Elevator, bin: BinId) {
   expect unlisted.is_empty()
 }
 
-// Checks every ticket, the bins after each action, and at the end every cell of every sheet.
+// Checks every ticket, the bins after each action, and at the end every load and every sheet.
 fn compare_with_model(actions: [Action]) {
   scenarios.run(main, settings: ["TIME_ZONE=America/Chicago"], () => {
     var plain = Elevator()
@@ -973,6 +1014,7 @@ fn compare_with_model(actions: [Action]) {
       expect anonymous().get("/bins").json_at("bins") == "[{views}]"
     }
 
+    for entry in 1..=plain.entries() { expect load_outcome(entry) == plain.load(entry) }
     for bin in BinId.all { expect_true_history(plain, bin) }
     for (month, last_day) in model.months {
       path = "/ledgers/{month}"
@@ -991,14 +1033,16 @@ test "tickets, bins and sheets agree with a plain model" (actions: Actions) {
 test "they still agree after a busy season" (seed: u64) {
   set_time_limit(120s)
   var rng = random.new(seed), actions = List<Action>()
-  for _ in 0..80 {
+  for _ in 0..100 {
     bin = BinId.all[rng.below(3)]
-    actions.push(match rng.below(20) {
+    actions.push(match rng.below(25) {
       0 => :set_terms(1_300 + rng.below(300), 10_000 + rng.below(10_000))
       1..=3 => :set_clock(model.Time.all[rng.below(model.Time.all.size)])
       4 => :leave(bin, 0)
       5 => :leave(bin, u8(rng.below(256)))
       6..=10 => :withdraw(bin, 1 + rng.below(15_000))
+      11..=13 => :correct(u8(rng.below(256)), 1 + rng.below(20_000), 1_000 + rng.below(1_500))
+      14..=15 => :void(u8(rng.below(256)))
       else => :deliver(bin, 1 + rng.below(20_000), 1_000 + rng.below(1_500))
     })
   }

@@ -1,8 +1,9 @@
 // A slow, plain elevator for main.tests to compare the server with. It's written from SPEC.md,
 // NOTES.md and README.md, and imports none of the server's code, so that a slip can't be in both.
 //
-// It keeps only a list of loads, and works out each figure from the start of that list. Bushels are
-// in tenths, moisture in hundredths and the factor in ten-thousandths.
+// It keeps a list of the loads as they stand, and works out each figure from the start of that
+// list, so a bin never knows that a load was corrected. Bushels are in tenths, moisture in
+// hundredths and the factor in ten-thousandths.
 
 pub type BinId = north | north2 | south  // One name starts another, as an index has to tell apart.
 
@@ -43,22 +44,27 @@ fn percent_or(moisture: Int?, blank: Str) -> Text { moisture.map(it => fixed(it,
 
 // `sign` is 1 for a delivery and -1 for a withdrawal.
 data Line {
+  entry: Int,
   bin: BinId,
-  time: Time,
   sign: Int,
   wet: Int,
   moisture: Int,
   standard: Int,
   factor: Int,
-  shrink: Int,
-  dry: Int,
+  shrink: Int = 0,
+  dry: Int = 0,
 }
 
 fn Line.kind(self) -> Str {
   if @sign == 1 { "delivery" } else { "withdrawal" }
 }
 
-fn Line.adjustment(self) -> Int { @dry - (@wet - @shrink) }
+// Its wet bushels, shrink, adjustment and dry bushels.
+fn Line.bushels(self) -> List<Int> { [@wet, @shrink, @dry - (@wet - @shrink), @dry] }
+
+fn Line.figures(self) -> Text {
+  "{fixed(@moisture, 2)} {@bushels().map(it => fixed(it, 1)).join(" ")}"
+}
 
 // `readings` has the moisture of each delivery since the bin was last empty.
 pub data Held { wet: Int = 0, dry: Int = 0, moisture: Int? = none, readings: List<Int> = [] }
@@ -81,43 +87,113 @@ fn held_after(lines: [Line], bin: BinId) -> Held {
   held
 }
 
+data Refused { why: Text }
+
+// Fills in the rest of a load's figures, given the loads that came before it.
+fn worked_out(earlier: [Line], take asked: Line) -> Line {
+  var line = asked
+  held = held_after(earlier, line.bin)
+  if line.sign == -1 {
+    if line.wet > held.wet { fail Refused { why: "409 not_enough_grain" } }
+    line.moisture = held.moisture else panic("a bin with grain has a moisture")
+  }
+
+  lost_in_100_million = max(line.moisture - line.standard, 0) * line.factor
+  if lost_in_100_million > 100_000_000 { fail Refused { why: "422 too_wet" } }
+  line.shrink = rounded(line.wet * lost_in_100_million, 100_000_000)
+  line.dry = line.wet - line.shrink
+  if line.sign == -1 {
+    while held.dry - line.dry < 0 { line.dry -= 1 }
+    while held.dry - line.dry > held.wet - line.wet { line.dry += 1 }
+  }
+
+  line
+}
+
+// What a bin's loads add up to in one of a sheet's four columns of bushels.
+fn total(lines: [Line], bin: BinId, column: Int) -> Int {
+  lines.filter(line => line.bin == bin).sum(line => line.sign * line.bushels()[column])
+}
+
+// An entry's row in a sheet, and the cells of the balance in it.
+data Row { bin: BinId, time: Time, cells: Text, balance: Text }
+
 pub type Elevator {
   pub time: Time = :mid_march,
   pub standard: Int = 1500,
   pub factor: Int = 14_000,
-  lines: List<Line> = [],
+  recorded: List<Line> = [],  // as first ticketed
+  lines: List<Line> = [],     // as they stand, without those that are voided
+  rows: List<Row> = [],
 }
 
 pub fn Elevator.new() -> Elevator { Elevator {} }
 pub fn Elevator.held(self, bin: BinId) -> Held { held_after(@lines, bin) }
+pub fn Elevator.entries(self) -> Int { @rows.size }
 
 // This and `withdraw` return the status, and then the ticket's figures or the refusal's code.
 pub fn Elevator.deliver(edit self, bin: BinId, wet: Int, moisture: Int) -> Text {
-  @book(@line(bin, 1, wet, moisture) else return "422 too_wet")
+  @book(bin, 1, wet, moisture)
 }
 
-pub fn Elevator.withdraw(edit self, bin: BinId, wet: Int) -> Text {
-  held = @held(bin)
-  if wet > held.wet { return "409 not_enough_grain" }
-  blend = held.moisture else panic("a bin with grain has a moisture")
-  var line = @line(bin, -1, wet, blend) else return "422 too_wet"
-  while held.dry - line.dry < 0 { line.dry -= 1 }
-  while held.dry - line.dry > held.wet - wet { line.dry += 1 }
-  @book(line)
-}
+pub fn Elevator.withdraw(edit self, bin: BinId, wet: Int) -> Text { @book(bin, -1, wet, 0) }
 
-fn Elevator.line(self, bin: BinId, sign: Int, wet: Int, moisture: Int) -> Line? {
-  lost_in_100_million = max(moisture - @standard, 0) * @factor
-  if lost_in_100_million > 100_000_000 { return none }
-  shrink = rounded(wet * lost_in_100_million, 100_000_000)
-  dry = wet - shrink
-  Line { bin, time: @time, sign, wet, moisture, standard: @standard, factor: @factor, shrink, dry }
-}
-
-fn Elevator.book(edit self, line: Line) -> Text {
+fn Elevator.book(edit self, bin: BinId, sign: Int, wet: Int, moisture: Int) -> Text {
+  entry = @rows.size + 1
+  asked = Line { entry, bin, sign, wet, moisture, standard: @standard, factor: @factor }
+  line = worked_out(@lines, asked) catch refused { return refused.why }
+  @recorded.push(line)
   @lines.push(line)
-  bushels = [line.wet, line.shrink, line.adjustment(), line.dry].map(it => fixed(it, 1)).join(" ")
-  "201 {@lines.size} \"{line.kind()}\" {fixed(line.moisture, 2)} {bushels} {@view(line.bin)}"
+  percents = "{fixed(line.moisture, 2)},{fixed(line.standard, 2)},{fixed(line.factor, 4)}"
+  @add_row(bin, line.kind(), percents, line.bushels().map(it => sign * it), ",")
+  "201 {entry} \"{line.kind()}\" {line.figures()} {@view(bin)}"
+}
+
+fn Elevator.add_row(edit self, bin: BinId, kind: Str, percents: Str, bushels: [Int], remarks: Str) {
+  held = @held(bin)
+  balance = "{fixed(held.wet, 1)},{fixed(held.dry, 1)},{percent_or(held.moisture, "")}"
+  labels = "{bin.name},{kind},{@time.local},{@rows.size + 1}"
+  cells = "{labels},{percents},{bushels.map(it => fixed(it, 1)).join(",")},{balance},{remarks}"
+  @rows.push(Row { bin, time: @time, cells, balance })
+}
+
+pub fn Elevator.is_withdrawal(self, entry: Int) -> Bool {
+  @recorded.any(line => line.entry == entry and line.sign == -1)
+}
+
+// Gives a load these wet bushels and this moisture, which a withdrawal ignores, or voids it if
+// there are none. Returns the status, and then the changes, or the refusal's code and its load.
+pub fn Elevator.correct(edit self, entry: Int, right: (Int, Int)?, reason: Str) -> Text {
+  first = copy @recorded.first_where(line => line.entry == entry) else return "404 not_found"
+  is_unchanged = match (right, @lines.first_where(line => line.entry == entry)) {
+    (some((wet, moisture)), some(now)) =>
+      now.wet == wet and (now.sign == -1 or now.moisture == moisture)
+    (none, none) => true
+    else => false
+  }
+
+  if is_unchanged { return "409 no_change" }
+  var asked = @lines.filter(line => line.entry != entry), lines = List<Line>()
+  if right is some((wet, moisture)) { asked.push(Line { ..first, wet, moisture }) }
+  for line in asked.sorted_by(line => line.entry) {
+    next = worked_out(lines, line) catch refused { return "{refused.why} {line.entry}" }
+    lines.push(next)
+  }
+
+  bin = first.bin
+  changes = List.filled_by(4, column => total(lines, bin, column) - total(@lines, bin, column))
+  @lines = lines
+  kind = if right is none { "void" } else { "correction" }
+  new_moisture = if first.sign == 1 { right.map(figures => figures.1) } else { none }
+  @add_row(bin, kind, "{percent_or(new_moisture, "")},,", changes, "{entry},{reason}")
+  "201 {@rows.size} \"{kind}\" {entry} {changes.map(it => fixed(it, 1)).join(" ")} {@view(bin)}"
+}
+
+// A load's kind and bin, and its figures as recorded and as they are now.
+pub fn Elevator.load(self, entry: Int) -> Text {
+  first = @recorded.first_where(line => line.entry == entry) else return "404 not_found"
+  now = @lines.first_where(line => line.entry == entry).map(line => line.figures()) else "null"
+  "{first.kind()} {first.bin.name} {first.figures()} {now}"
 }
 
 // A bin as JSON.
@@ -132,18 +208,18 @@ pub fn Elevator.view(self, bin: BinId) -> Text {
 // The number of each of a bin's entries, with the cells for what the bin held just after it.
 pub fn Elevator.history(self, bin: BinId) -> List<(Int, Text)> {
   var history = List<(Int, Text)>()
-  for at, line in @lines {
-    if line.bin == bin { history.push((at + 1, @balance(bin, at + 1))) }
+  for at, row in @rows {
+    if row.bin == bin { history.push((at + 1, row.balance)) }
   }
 
   history
 }
 
-// How many lines count as early. It tries every count, and takes the lowest of those that put the
-// fewest lines on the wrong side.
-fn Elevator.count_early(self, is_early: fn(Line) -> Bool) -> Int {
-  wrong = List.filled_by(@lines.size + 1, count => {
-    @lines[..count].count(line => not is_early(line)) + @lines[count..].count(is_early)
+// How many entries count as early. It tries every count, and takes the lowest of those that put the
+// fewest entries on the wrong side.
+fn Elevator.count_early(self, is_early: fn(Row) -> Bool) -> Int {
+  wrong = List.filled_by(@rows.size + 1, count => {
+    @rows[..count].count(row => not is_early(row)) + @rows[count..].count(is_early)
   })
 
   wrong.find_min_by(it => it) else panic("there's always a count")
@@ -151,26 +227,14 @@ fn Elevator.count_early(self, is_early: fn(Line) -> Bool) -> Int {
 
 // A bin's rows in the sheet for a month.
 pub fn Elevator.sheet(self, bin: BinId, month: Str, last_day: Int) -> List<Text> {
-  start = @count_early(line => line.time.month() < month)
-  end = @count_early(line => line.time.month() <= month)
-  var rows: List<Text> = ["{bin.name},opening,{month}-01 00:00:00,,,,,,,,,{@balance(bin, start)},,"]
-  for at in start..end {
-    line = @lines[at]
-    if line.bin != bin { continue }
-    percents = "{fixed(line.moisture, 2)},{fixed(line.standard, 2)},{fixed(line.factor, 4)}"
-    bushels = [line.wet, line.shrink, line.adjustment(), line.dry]
-      .map(it => fixed(line.sign * it, 1))
-      .join(",")
-
-    labels = "{bin.name},{line.kind()},{line.time.local},{at + 1}"
-    rows.push("{labels},{percents},{bushels},{@balance(bin, at + 1)},,")
-  }
-
-  rows + ["{bin.name},closing,{month}-{last_day} 23:59:59,,,,,,,,,{@balance(bin, end)},,"]
+  start = @count_early(row => row.time.month() < month)
+  end = @count_early(row => row.time.month() <= month)
+  opening = "{bin.name},opening,{month}-01 00:00:00,,,,,,,,,{@balance(bin, start)},,"
+  closing = "{bin.name},closing,{month}-{last_day} 23:59:59,,,,,,,,,{@balance(bin, end)},,"
+  [opening] + @rows[start..end].filter(row => row.bin == bin).map(row => row.cells) + [closing]
 }
 
-// The wet, dry and moisture cells for what a bin held after this many lines.
+// The wet, dry and moisture cells for what a bin held after this many entries.
 fn Elevator.balance(self, bin: BinId, count: Int) -> Text {
-  held = held_after(@lines[..count], bin)
-  "{fixed(held.wet, 1)},{fixed(held.dry, 1)},{percent_or(held.moisture, "")}"
+  @rows[..count].last_where(row => row.bin == bin)?.balance else "0.0,0.0,"
 }
