@@ -1,6 +1,7 @@
 // The routes that correct or void a load, and show how it stands.
 import error
 import json { Json }
+import system
 import server/http { Anyone, Created, NoLimit, Reply, Request, Response }
 import server/rules
 import server/verbs { Verbs }
@@ -14,9 +15,12 @@ import ./state { database, Bin, State }
 import ./stock { Movement, Weighing }
 
 pub fn add_routes(edit router: http.Router<()>) {
-  router.read("GET /loads/:entry", show)
-  router.write("POST /loads/:entry/corrections", correct)
-  router.write("POST /loads/:entry/void", void)
+  // These go through a bin's whole history, and a load must never become too old to correct.
+  router.with(http.Options { cpu: 60s, memory: system.no_limit }, group => {
+    group.read("GET /loads/:entry", show)
+    group.write("POST /loads/:entry/corrections", correct)
+    group.write("POST /loads/:entry/void", void)
+  })
 }
 
 // A correction's number isn't a load's, so it gets 404 too.

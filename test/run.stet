@@ -1,6 +1,7 @@
 // Runs the built server at its largest sizes, with real sockets and files: every bin that it
-// allows, the biggest load, and a busy month from several scales at once. Then it kills the server,
-// and checks that the ledger it reads back adds up to what each bin shows.
+// allows, the biggest load, a busy month from several scales at once, and a correction that's
+// 20,000 loads back. Then it kills the server, and checks that the ledger it reads back adds up to
+// what each bin shows.
 import csv
 import exec
 import json { Json }
@@ -15,8 +16,18 @@ type Percent = Decimal(2)
 data NewBin is Json { name: Text }
 data Delivery is Json { wet_bushels: Bushels, moisture: Int }
 data Withdrawal is Json { wet_bushels: Bushels }
-data Ticket is Json { at: Moment }
+data Correction is Json { wet_bushels: Bushels, moisture: Int, reason: Text }
+data Ticket is Json { entry: Int, at: Moment }
 data Bin is Json { name: Text, wet_bushels: Bushels, dry_bushels: Bushels, moisture: Percent? }
+
+data Receipt is Json {
+  wet_bushels: Bushels,
+  shrink_bushels: Bushels,
+  adjustment: Bushels,
+  dry_bushels: Bushels,
+  bin: Bin,
+}
+
 data Bins is Json { bins: List<Bin> }
 
 data Line is csv.Csv {
@@ -33,6 +44,7 @@ data Line is csv.Csv {
 const max_bins = 1_000
 const scales = 16
 const trucks_per_scale = 500
+const later_loads = 20_000
 
 // Starts the server, and waits until it says that it's ready.
 fn start() -> exec.Child {
@@ -51,12 +63,32 @@ fn deliver(api: web.Client, bin: Str, wet_bushels: Bushels, moisture: Int) -> Ti
   api.post_json<Ticket>("/bins/{bin}/deliveries", json.encode(Delivery { wet_bushels, moisture }))
 }
 
+fn withdraw(api: web.Client, bin: Str, wet_bushels: Bushels) {
+  _ = api.post_json<Ticket>("/bins/{bin}/withdrawals", json.encode(Withdrawal { wet_bushels }))
+}
+
 fn run_scale(api: web.Client) {
   for truck in 0..trucks_per_scale {
     _ = deliver(api, "bin-0", 950.5, 13 + truck % 12)
-    _ = api.post_json<Ticket>("/bins/bin-0/withdrawals", json.encode(Withdrawal {
-      wet_bushels: 600.3,
-    }))
+    withdraw(api, "bin-0", 600.3)
+  }
+}
+
+fn correct_an_old_load(api: web.Client) {
+  mistyped = deliver(api, "bin-3", 1000, 16)
+  for _ in 0..later_loads / 2 {
+    _ = deliver(api, "bin-3", 500, 16)
+    withdraw(api, "bin-3", 500)
+  }
+
+  right = Correction { wet_bushels: 1100, moisture: 16, reason: "mistyped" }
+  asked = Clock.monotonic()
+  receipt = api.post_json<Receipt>("/loads/{mistyped.entry}/corrections", json.encode(right))
+  if Clock.monotonic() - asked > 2s { panic("a correction took over two seconds") }
+  bin = Bin { name: "bin-3", wet_bushels: 1100, dry_bushels: 1084.6, moisture: 16.00 }
+  if receipt
+      != Receipt { wet_bushels: 100, shrink_bushels: 1.4, adjustment: 0, dry_bushels: 98.6, bin } {
+    panic("a correction has the wrong figures")
   }
 }
 
@@ -114,10 +146,12 @@ fn main() {
 
   first = deliver(api, "bin-1", 100_000_000, 86)
   _ = tasks.map_index(scales, _ => run_scale(api))
+  correct_an_old_load(api)
   last = deliver(api, "bin-2", 0.1, 0)
 
   _ = exec.stop(server, :kill, 0s)
   server = start()
-  check_ledgers(api, month_of(first).through(month_of(last)), 2 + 2 * scales * trucks_per_scale)
+  entries = 4 + 2 * scales * trucks_per_scale + later_loads
+  check_ledgers(api, month_of(first).through(month_of(last)), entries)
   if exec.stop(server, :term, 10s) is not :exited(0) { panic("the server didn't stop cleanly") }
 }
