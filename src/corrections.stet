@@ -62,7 +62,7 @@ fn show(_: Anyone, request: Request, entry: Int) -> LoadView {
       kind: booking.kind,
       bin: found.bin,
       recorded: Figures.of(booking.load),
-      now: history.load_now(state.events_of(found.bin), entry).map(load => Figures.of(load)),
+      now: history.load_now(state.entries_of(found.bin), entry).map(load => Figures.of(load)),
     }
   })
 }
@@ -119,7 +119,7 @@ fn book_correction(
   }
 
   held = state.bins.get(name) else panic("a bin is never removed")
-  reworked = history.rework(state.events_of(name), held.stock, corrects, weighing) catch e {
+  reworked = history.rework(state.entries_of(name), held.stock, corrects, weighing) catch e {
     fail match e {
       NoChange(_) => error.conflict("The load already stands that way.", code: "no_change")
       Refused(refused) =>

@@ -1,18 +1,18 @@
 // How a bin's loads stand after its corrections, and what one more correction would do to it.
-import ./entry { Change, Event }
+import ./entry { Change, Entry }
 import ./replay { replay, Standing }
 import ./stock { Movement, Stock, Weighing }
 
-// Returns a bin's loads in the order recorded, each as its latest correction left it. `events` has
+// Returns a bin's loads in the order recorded, each as its latest correction left it. `entries` has
 // all of that bin's entries in order, with their numbers.
-pub fn as_they_stand(events: [(Int, Event)]) -> List<Standing> {
+pub fn as_they_stand(entries: [(Int, Entry)]) -> List<Standing> {
   var latest = Map<Int, Weighing?>()
-  for (_, event) in events {
-    if event is :correction(correction) { latest[correction.corrects] = correction.weighing }
+  for (_, entry) in entries {
+    if entry.event is :correction(correction) { latest[correction.corrects] = correction.weighing }
   }
 
-  events.filter_map(((number, event)) => {
-    :load(booking) = event else return none
+  entries.filter_map(((number, entry)) => {
+    :load(booking) = entry.event else return none
     weighing = if latest.get(number) is some(corrected) { corrected } else { booking.weighing() }
     Standing { entry: number, terms: booking.terms, weighing }
   })
@@ -23,8 +23,8 @@ fn position_of(loads: [Standing], number: Int) -> Int {
 }
 
 // The figures that load `number` has today, or none if it's voided.
-pub fn load_now(events: [(Int, Event)], number: Int) -> Movement? {
-  loads = as_they_stand(events)
+pub fn load_now(entries: [(Int, Entry)], number: Int) -> Movement? {
+  loads = as_they_stand(entries)
   at = position_of(loads, number)
   weighing = try loads[at].weighing
   {
@@ -42,8 +42,8 @@ pub data NoChange {}
 
 // Works out a bin that has `held` again, as if load `number` had had this weighing from the start,
 // or had never been recorded if there's none.
-pub fn rework(events: [(Int, Event)], held: Stock, number: Int, weighing: Weighing?) -> Reworked {
-  var loads = as_they_stand(events)
+pub fn rework(entries: [(Int, Entry)], held: Stock, number: Int, weighing: Weighing?) -> Reworked {
+  var loads = as_they_stand(entries)
   at = position_of(loads, number)
   if loads[at].weighing == weighing { fail NoChange {} }
   loads[at].weighing = weighing
@@ -51,7 +51,7 @@ pub fn rework(events: [(Int, Event)], held: Stock, number: Int, weighing: Weighi
   right = replay(loads)
   change = Change {
     wet: right.stock.wet - held.wet,
-    shrink: right.shrink - events.sum(((_, event)) => event.change().shrink),
+    shrink: right.shrink - entries.sum(((_, entry)) => entry.event.change().shrink),
     dry: right.stock.dry - held.dry,
   }
 

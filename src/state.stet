@@ -36,11 +36,16 @@ pub fn State.record(edit self, name: Str, bin: Bin, take event: Event, at: Momen
   number
 }
 
-// What each of a bin's entries recorded, with its number, in order.
-pub fn State.events_of(self, name: Str) -> List<(Int, Event)> {
-  @entries
-    .all_with_key(it => it.bin, name)
-    .map(row => (row.key(), row.read(entry => copy entry.event)))
+// A bin's entries in order, with their numbers.
+pub fn State.entries_of(self, name: Str) -> List<(Int, Entry)> {
+  claim identical(result, @entries.entries().filter(((_, entry)) => entry.bin == name))
+
+  found = @entries.all_with_key(it => it.bin, name).to_list()
+  spec wanted = @entries.entries().filter(((_, entry)) => entry.bin == name)
+  prove every row in found { wanted.has(row) }
+  prove every row in wanted { found.has(row) }
+  proof same_members_sorted(found, wanted, (a, b) => a.0 < b.0)
+  found
 }
 
 pub const database = saved_state.Database<State>.new()
@@ -221,7 +226,7 @@ fn is_reworked_by(correction: Correction, before: State, name: Str, left: Stock)
   :load(booking) = corrected.event else return false
   if corrected.bin != name or not booking.can_become(weighing) { return false }
   held = before.bins.get(name) else return false
-  right = history.rework(before.events_of(name), held.stock, corrects, weighing) catch _ {
+  right = history.rework(before.entries_of(name), held.stock, corrects, weighing) catch _ {
     return false
   }
 

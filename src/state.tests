@@ -207,7 +207,7 @@ test "a load can't be dated earlier or later" {
 fn correct_north(edit state: State, moisture: Moisture, tamper: fn(edit Correction, edit Stock)) {
   held = state.bins.get("north") else panic("north exists")
   weighing = Weighing.delivery(1000.0, moisture)
-  right = history.rework(state.events_of("north"), held.stock, 2, weighing)
+  right = history.rework(state.entries_of("north"), held.stock, 2, weighing)
   var stock = copy right.stock
   var correction = Correction { corrects: 2, weighing, reason: "mistyped", change: right.change }
   tamper(edit correction, edit stock)
