@@ -9,7 +9,7 @@ import ./bins { BinView }
 import ./entry { Correction, Booking, CorrectionKind, Entry, Kind, Reason }
 import ./history { NoChange }
 import ./loads
-import ./replay { Refused }
+import ./replay { bin_given, Refused, Standing }
 import ./shrink { Amount, Bushels, Load, Moisture }
 import ./state { database, Bin, State }
 import ./stock { Movement, Weighing }
@@ -112,6 +112,36 @@ fn book_correction(
   reason: Reason,
   at: Moment,
 ) -> Receipt {
+  // **A fair correction is accepted,** however old its load is.
+  claim succeeds
+    == ((old state).entries.row(corrects) is some(load)
+      and load.event is :load(booking)
+      and booking.can_become(weighing)
+      and loads_if(old state, load.bin, corrects, weighing) != loads_of(old state, load.bin)
+      and bin_given(loads_if(old state, load.bin, corrects, weighing)) is not none)
+
+  // **As if right from the start.** No other bin is touched.
+  claim if succeeds {
+    (old state).entries.row(corrects) is some(load)
+      and state.bins.row(load.bin) is some(bin)
+      and bin_given(loads_if(old state, load.bin, corrects, weighing)) == some(bin.stock)
+      and state.bins.differs_only_at(old state.bins, load.bin)
+      and result.bin == bins.view(load.bin, bin)
+  }
+
+  // It's booked as it was sent, in a new entry, and the receipt has the figures that were stored.
+  claim if succeeds {
+    not (old state).entries.has(result.entry)
+      and state.entries.row(result.entry) is some(entry)
+      and entry.event is :correction(booked)
+      and booked.corrects == corrects
+      and booked.weighing == weighing
+      and booked.reason == reason
+      and is_receipt_for(result, booked)
+  }
+
+  claim if fails { identical(state, old state) }
+
   (corrected, booking) = find_load(state, corrects)
   name = corrected.bin
   if not booking.can_become(weighing) {
@@ -142,4 +172,22 @@ fn book_correction(
     dry_bushels: change.dry,
     bin: bins.view(name, bin),
   }
+}
+
+spec fn loads_of(state: State, name: Str) -> [Standing] {
+  history.standing(state.entries.entries().filter(((_, entry)) => entry.bin == name))
+}
+
+spec fn loads_if(state: State, name: Str, number: Int, weighing: Weighing?) -> [Standing] {
+  history.amended(loads_of(state, name), number, weighing)
+}
+
+spec fn is_receipt_for(receipt: Receipt, correction: Correction) -> Bool {
+  receipt.corrects == correction.corrects
+    and receipt.reason == correction.reason
+    and (receipt.kind is :void) == (correction.weighing is none)
+    and receipt.wet_bushels == correction.change.wet
+    and receipt.shrink_bushels == correction.change.shrink
+    and receipt.dry_bushels == correction.change.dry
+    and receipt.dry_bushels == receipt.wet_bushels - receipt.shrink_bushels + receipt.adjustment
 }
