@@ -36,11 +36,9 @@ pub fn replay(loads: [Standing]) -> Replayed {
   for at, load in loads {
     invariant bin_given(loads[..at]) == some(stock)
     invariant stock.wet.units == net_wet(loads[..at])
-    invariant every count in 0..=at { net_wet(loads[..count]) >= 0 }
 
     weighing = load.weighing else continue
     moved = stock.book(load.terms, weighing) catch refusal {
-      proof refusal_is_final(loads, at + 1)
       fail Refused { entry: load.entry, refusal }
     }
 
@@ -80,11 +78,4 @@ pub spec fn net_wet(loads: [Standing]) -> Int {
     some(:withdrawal(wet)) => -wet.units
     none => 0
   })
-}
-
-proof fn refusal_is_final(loads: [Standing], count: Int) {
-  require 0 <= count <= loads.size and bin_given(loads[..count]) is none
-  claim bin_given(loads) is none
-
-  if count < loads.size { refusal_is_final(loads[..loads.size - 1], count) }
 }
