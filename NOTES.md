@@ -36,5 +36,5 @@ Rules 1 to 6 and 8 speak of a bin's loads as they stand: each with its latest co
 - An entry that was dated by a wrong clock goes in the month of the entries around it, and its row shows the date that it was given. The ledger of all bins is cut into months in the order that it was recorded, wherever that leaves the fewest entries in a month that isn't their date's. A tie goes to the later month.
 - The ledger of a month that isn't over closes on what the bin holds so far. Every bin is in every month's ledger, even a month from before it was added.
 - Months are cut by the `TIME_ZONE` that's set when a sheet is downloaded, so changing it changes past months too.
-- In a sheet, a bin's name or a reason has a `'` before it if a spreadsheet would take it for a number or a formula, as with `007`, `1-2` or `-A1`. Any other name is written as it is, even one like `Dec27`.
+- In a sheet, a bin's name or a reason has a `'` before it if a spreadsheet would take it for a number or a formula, as with `007`, `1-2` or `-A1`. Any other name is written as it is, even one like `Dec27`. A reason also gets a `'` before a formula's sign that follows a comma, a semicolon, a tab or a line break.
 - An idempotency key stands for one request from one address, so loads in, loads out and corrections can't share ticket numbers. Another request under a used key gets 409 `key_reused`, and a retry from another address gets 409 `unsure`. Neither is recorded.

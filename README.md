@@ -1,6 +1,6 @@
 # Grain Bin Shrink Ledger
 
-An HTTP service that tracks the grain in a country elevator's bins. It shrinks each delivery for moisture above standard, charges each withdrawal at its bin's blended moisture, keeps the manager's screen live, and gives each month's ledger as a spreadsheet. NOTES.md has its rules.
+An HTTP service that tracks the grain in a country elevator's bins. It shrinks each delivery for moisture above standard, charges each withdrawal at its bin's blended moisture, corrects mistyped loads, keeps the manager's screen live, and gives each month's ledger as a spreadsheet. NOTES.md has its rules.
 
 Nobody signs in, so anyone who can reach it can read and change its data. Keep it on a private network.
 
@@ -21,6 +21,13 @@ The manager's screen is at http://127.0.0.1:8080/. Add a bin, weigh in two truck
 
 The bin blends to 17.00%, which is two points above standard. At 1.4% a point, the 500 bushels that go out are charged as 486.0 dry, which leaves 3,402.0.
 
+Suppose the second truck, which is entry 2, was really at 22%:
+
+    curl 127.0.0.1:8080/loads/2/corrections --json '{"wet_bushels": 1000, "moisture": 22, "reason": "meter read 22"}'
+    curl 127.0.0.1:8080/loads/3
+
+The bin becomes what it would have been all along: 17.50%, and 3,377.5 dry. The correction is entry 4, and books the whole difference of -24.5 dry bushels. The delivery loses 28.0 more, and the withdrawal is charged 3.5 less, so it's `recorded` at 486.0 and is `now` 482.5. Earlier rows in the sheets keep their figures. For a load in the wrong bin, void it and record it again.
+
 Grain that's drier than standard earns no extra bushels coming in, but it does lower the blend, so a blended bin can run out of dry bushels before it runs out of grain, and its last trucks then carry an `adjustment` that stops the bin at 0.0 dry. A truck's own dry weight is its wet bushels minus its shrink, while its `dry_bushels` are what the bin was charged, which may be 0.0.
 
 Rounding or new terms can call for an adjustment too, and it goes the other way if the bin would be left with more dry bushels than wet ones. On a ticket, a negative adjustment lowers the charge. A sheet reverses all of a withdrawal's signs.
@@ -31,17 +38,22 @@ Rounding or new terms can call for an adjustment too, and it goes the other way 
 | `GET /bins`, `GET /bins/:name` | Wet and dry bushels, and the blended, lowest and highest moisture |
 | `POST /bins/:name/deliveries` | Records `wet_bushels` at `moisture`, and returns the ticket |
 | `POST /bins/:name/withdrawals` | Records `wet_bushels` going out, as weighed, and returns the ticket |
+| `GET /loads/:entry` | A delivery or a withdrawal, as `recorded` and as it stands `now`, which is null if it's voided |
+| `POST /loads/:entry/corrections` | Takes the right `wet_bushels`, a delivery's `moisture`, and a `reason` of up to 200 characters. Returns the changes to the totals of the bin's sheets. The latest correction stands, and brings back a voided load |
+| `POST /loads/:entry/void` | Takes a `reason`, and returns the same |
 | `GET /live` | Server-sent `changed` events: one at once, and more as bins change. Read `GET /bins` at each. A quiet stream gets a comment every 15 seconds |
-| `GET /ledgers/2027-01`, `GET /bins/:name/ledgers/2027-01` | A month as CSV, with opening and closing balances. Withdrawals are negative |
+| `GET /ledgers/2027-01`, `GET /bins/:name/ledgers/2027-01` | A month as CSV, with opening and closing balances. Withdrawals are negative. A correction or a void is a row in the month that it was made, with the load that it `corrects` and its `reason` |
 | `GET /terms`, `PUT /terms` | The `standard_moisture`, and the `shrink_factor` in percent for each point above it |
 | `GET /healthz` | Whether the server is up |
 
-Bushels have one decimal place, moisture two and the factor four, and finer numbers are refused. Results are rounded to the nearest, with a half going up. Send a load with an `Idempotency-Key` header, such as its scale ticket's number, and a retry within a day won't record it twice.
+Bushels have one decimal place, moisture two and the factor four, and finer numbers are refused. Results are rounded to the nearest, with a half going up. Send a load or a correction with an `Idempotency-Key` header, such as its scale ticket's number, and a retry within a day won't record it twice.
 
-A load is refused with 409 `not_enough_grain` (more than the bin's wet bushels) or `bin_full` (past 100 million bushels), or with 422 `too_wet` if it would shrink by more than its size.
+A load is refused with 409 `not_enough_grain` (more than the bin's wet bushels) or `bin_full` (past 100 million bushels), or with 422 `too_wet` if it would shrink by more than its size. A correction or a void is refused in the same way if its load or a later one would have been, and the message names the earliest. It gets 409 `no_change` if the load already stands as asked.
 
 ## Limits
-- One pair of terms serves every bin, and a load that's recorded can't be corrected.
+- One pair of terms serves every bin. A load keeps the terms that it was recorded under, so a correction can't mend terms that were mistyped.
+- A correction goes through all of its bin's loads, and other writes wait for it. That took about 10 ms for a bin of 20,000 loads, and 0.6 s for a million.
+- This build reads the data of builds that had no corrections, but they can't read what it writes. Back up `DATA` before its first run.
 - Keep the server's clock right. A load that's dated by a wrong clock goes in the month of the loads around it. So a rightly dated load can land in another month, if as many beside it have wrong dates, and a month that's over can change.
 - A spreadsheet may show a bin's name as a date if it looks like one, such as `Dec27` or `MAR1`. Choose another name, or import that column as text.
 
@@ -54,20 +66,31 @@ Of one load:
 - A delivery is weighted into the blend by its wet bushels, and never moves the blend away from its own moisture, or past it. The blend lies between the lowest and highest moisture delivered since the bin was last empty.
 - A bin's dry bushels are never negative, and never more than its wet ones.
 
+Of one correction or void:
+- It leaves its bin just as a new bin would be after the same loads, in the same order and under their own terms, with this one put right. Each of the others counts as its latest correction left it. No other bin changes.
+- It's accepted unless its number isn't a load's, it would change the load's kind, the load already stands that way, or one of those loads would be refused. The earliest such refusal is the one that's found. A refusal changes nothing.
+- At no point in the corrected order have more wet bushels gone out than had come in.
+- It's booked as a new entry, with the numbers and the reason that the route passes on, and its answer has the figures that were stored. From then on the load counts as it says, until the next one.
+
 Of every route, including any that's added later:
-- A bin's dry and wet bushels stay equal to its deliveries' minus its withdrawals'.
-- A load is shrunk by the terms in force, and a withdrawal at its bin's blend. Its dry bushels are its wet ones minus that shrink, apart from a withdrawal's least adjustment, as above.
-- A bin's blend and its lowest and highest moisture change only with an entry, and as that load requires. The entry notes the moisture that it left.
+- A bin's dry and wet bushels stay equal to the sum of its entries: deliveries minus withdrawals, plus what corrections booked.
+- When it's recorded, a load is shrunk by the terms in force, and a withdrawal at its bin's blend. Its dry bushels are its wet ones minus that shrink, apart from a withdrawal's least adjustment, as above.
+- A correction is of a load in its own bin, and leaves that bin as above.
+- A bin's blend and its lowest and highest moisture change only with an entry, and as that load or correction requires. The entry notes the moisture that it left.
 - Entries are numbered in turn and dated when they're recorded. None is edited or removed, and no bin is removed.
 - Each change to a bin raises the number that `/live` watches.
 
-That second list is also checked at each write, and no route may skip its proof. It's about each change, so rows that are already saved aren't checked again. The proofs trust the library that stores the rows, and stop before HTTP and JSON. They show that the arithmetic of a load can't panic, but not that saving it can't fail.
+That last list is also checked at each write, and no route may skip its proof. It's about each change, so rows that are already saved aren't checked again. The proofs trust the library that stores the rows, and stop before HTTP and JSON. They show that the arithmetic of a load can't panic, but not that saving it can't fail. They don't rule out a panic in a correction, which would save nothing.
 
 ## What's only tested
 - That the routes pass on the bin and the numbers that were sent, and write their replies correctly, with the right status and code for each refusal.
-- The spreadsheets. Every cell is compared with a plain model (src/model.tests), on generated loads over three bins and several months, with new terms, power cuts and a clock that's set back or years ahead. So are the tickets and `GET /bins`. The same runs check that each load is listed once, and that every balance is one that its bin held.
+- A correction's changes to shrink and adjustment, and what `GET /loads/:entry` shows.
+- That a load's kind, wet bushels and moisture are read back rightly from its entry. The proofs of a correction share that step with the code.
+- The spreadsheets. Every cell is compared with a plain model (src/model.tests), on generated loads, corrections and voids over three bins and several months, with new terms, power cuts and a clock that's set back or years ahead. So are the tickets, the corrections' answers, `GET /loads/:entry` and `GET /bins`. The same runs check that each entry is listed once, and that every balance is one that its bin held.
+- That a reason which starts like a formula is marked with a `'` in a sheet, or is quoted if a space comes first. No spreadsheet was tried.
+- That loads which an earlier build saved (test/saved_v1) are read as they were and can be corrected, and that a correction 20,000 loads back takes under two seconds.
 - That `/live` sends an event when the bins change.
-- That loads survive crashes and power cuts, that a retry is recorded once, and that two trucks can't take the same grain or be charged the same dry bushels.
+- That loads and corrections survive crashes and power cuts, that a retry is recorded once, and that two trucks can't take the same grain or be charged the same dry bushels. A truck and a void can't take the same grain either.
 - That over many loads, the blend stays with a model that follows each delivery separately.
 - That the manager's page puts each figure under its heading, shows a bin's moisture for as long as it has grain, refreshes, says within half a minute when it has lost the server, even if the connection only goes silent, catches up, and asks for the chosen month's ledger. test/screen.sh runs its script against the built server, with a stand-in for the browser. It needs `nodejs`, and is reported as skipped without it.
 
