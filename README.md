@@ -52,7 +52,7 @@ A load is refused with 409 `not_enough_grain` (more than the bin's wet bushels) 
 
 ## Limits
 - One pair of terms serves every bin. A load keeps the terms that it was recorded under, so a correction can't mend terms that were mistyped.
-- A correction goes through all of its bin's loads, and other writes wait for it. That took about 10 ms for a bin of 20,000 loads, and 0.6 s for a million.
+- A correction goes through all of its bin's loads, and other writes wait for it. That took about 15 ms for a bin of 20,000 loads, and 0.7 s for a million.
 - This build reads the data of builds that had no corrections, but they can't read what it writes. Back up `DATA` before its first run.
 - Keep the server's clock right. A load that's dated by a wrong clock goes in the month of the loads around it. So a rightly dated load can land in another month, if as many beside it have wrong dates, and a month that's over can change.
 - A spreadsheet may show a bin's name as a date if it looks like one, such as `Dec27` or `MAR1`. Choose another name, or import that column as text.
@@ -83,7 +83,7 @@ Of every route, including any that's added later:
 That last list is also checked at each write, and no route may skip its proof. It's about each change, so rows that are already saved aren't checked again. The proofs trust the library that stores the rows, and stop before HTTP and JSON. They show that the arithmetic of a load can't panic, but not that saving it can't fail. They don't rule out a panic in a correction, which would save nothing.
 
 ## What's only tested
-- That the routes pass on the bin and the numbers that were sent, and write their replies correctly, with the right status and code for each refusal.
+- That the routes pass on the bin and the numbers that were sent, and write their replies correctly, with the right status and code for each refusal, and the right load in its message.
 - A correction's changes to shrink and adjustment, and what `GET /loads/:entry` shows.
 - That a load's kind, wet bushels and moisture are read back rightly from its entry. The proofs of a correction share that step with the code.
 - The spreadsheets. Every cell is compared with a plain model (src/model.tests), on generated loads, corrections and voids over three bins and several months, with new terms, power cuts and a clock that's set back or years ahead. So are the tickets, the corrections' answers, `GET /loads/:entry` and `GET /bins`. The same runs check that each entry is listed once, and that every balance is one that its bin held.
