@@ -1,7 +1,7 @@
 # Notes
 
 ## Open questions for the owner
-None.
+- Do you want to clear away an empty bin that has had loads? For now it gets 409 `has_entries`, even if its only load was voided. Taking it out of the ledgers would drop recorded loads from months that are over, against rules 7 and 10. It could be retired instead: off the screen and closed to trucks, but still in the ledgers. You'd have to say whether its name is then free, and whether its loads can still be corrected.
 
 ## Rules that must always hold
 Rules 1 to 6 and 8 speak of a bin's loads as they stand: each with its latest correction, and without those that are voided.
@@ -14,11 +14,13 @@ Rules 1 to 6 and 8 speak of a bin's loads as they stand: each with its latest co
 6. A bin's dry bushels lie between zero and its wet ones, so an empty bin shows none.
 7. What was recorded is never lost or changed. A correction or a void is a new entry, and a bin's entries add up to its wet and dry bushels.
 8. A load is booked at its wet bushels minus its shrink. Only a withdrawal is adjusted, and by no more than rule 6 requires.
-9. A bin's figures change only by a recorded entry, and the live screen is told of each change.
+9. A bin's figures change only by a recorded entry, and the live screen is told of each change. It's told of each removal too, whatever is added just before or after it.
 10. A bin's sheets list each of its entries once, in the order recorded, and every balance in them is one that the bin really held.
 11. The screen doesn't show figures as "Live" for over half a minute after it last read them.
 12. After any corrections, a bin shows, and goes on, exactly as a bin would that had been given the right loads from the start. Each load keeps its place in the order, and the terms that it was recorded under.
 13. No correction makes a bin give out grain that it didn't hold at the time.
+14. A bin with grain in it is never removed. By rules 7 and 10, nor is one that has any entry.
+15. Removing a bin changes no other bin's figures or rows.
 
 ## Other rules
 - There's no sign-in, and the server runs on a private network. Anyone who can reach it can record loads and change the terms.
@@ -34,7 +36,7 @@ Rules 1 to 6 and 8 speak of a bin's loads as they stand: each with its latest co
 - New terms apply to later loads only, both in and out. They never change what's already booked, even when a correction works it out again.
 - An entry is dated when it's recorded, by the server's clock, and can't be backdated. So a correction is in the month that it was made, and not in its load's.
 - An entry that was dated by a wrong clock goes in the month of the entries around it, and its row shows the date that it was given. The ledger of all bins is cut into months in the order that it was recorded, wherever that leaves the fewest entries in a month that isn't their date's. A tie goes to the later month.
-- The ledger of a month that isn't over closes on what the bin holds so far. Every bin is in every month's ledger, even a month from before it was added.
+- The ledger of a month that isn't over closes on what the bin holds so far. Every bin is in every month's ledger, even a month from before it was added. A removed bin is in none, even a month from before it was removed.
 - Months are cut by the `TIME_ZONE` that's set when a sheet is downloaded, so changing it changes past months too.
 - In a sheet, a bin's name or a reason has a `'` before it if a spreadsheet would take it for a number or a formula, as with `007`, `1-2` or `-A1`. Any other name is written as it is, even one like `Dec27`. A reason also gets a `'` before a formula's sign that follows a comma, a semicolon, a tab or a line break.
-- An idempotency key stands for one request from one address, so loads in, loads out and corrections can't share ticket numbers. Another request under a used key gets 409 `key_reused`, and a retry from another address gets 409 `unsure`. Neither is recorded.
+- An idempotency key stands for one request from one address, so loads in, loads out, corrections and removals can't share ticket numbers. Another request under a used key gets 409 `key_reused`, and a retry from another address gets 409 `unsure`. Neither is recorded.
