@@ -36,6 +36,7 @@ Rounding or new terms can call for an adjustment too, and it goes the other way 
 |-|-|
 | `POST /bins` | Adds a bin, up to 1,000. Its `name` is up to 40 letters, digits, `-` or `_` |
 | `GET /bins`, `GET /bins/:name` | Wet and dry bushels, and the blended, lowest and highest moisture |
+| `DELETE /bins/:name` | Removes an empty bin that has never had a load, and frees its name. Answers 204 |
 | `POST /bins/:name/deliveries` | Records `wet_bushels` at `moisture`, and returns the ticket |
 | `POST /bins/:name/withdrawals` | Records `wet_bushels` going out, as weighed, and returns the ticket |
 | `GET /loads/:entry` | A delivery or a withdrawal, as `recorded` and as it stands `now`, which is null if it's voided |
@@ -49,6 +50,8 @@ Rounding or new terms can call for an adjustment too, and it goes the other way 
 Bushels have one decimal place, moisture two and the factor four, and finer numbers are refused. Results are rounded to the nearest, with a half going up. Send a load or a correction with an `Idempotency-Key` header, such as its scale ticket's number, and a retry within a day won't record it twice.
 
 A load is refused with 409 `not_enough_grain` (more than the bin's wet bushels) or `bin_full` (past 100 million bushels), or with 422 `too_wet` if it would shrink by more than its size. A correction or a void is refused in the same way if its load or a later one would have been, and the message names the earliest. It gets 409 `no_change` if the load already stands as asked.
+
+A bin's removal is refused with 409 `not_empty` if it has any wet bushels, or else with 409 `has_entries` if it has ever had a load, even a voided one. Its loads would otherwise drop out of the ledgers. A removal isn't an entry, and takes an `Idempotency-Key` as a load does.
 
 ## Limits
 - One pair of terms serves every bin. A load keeps the terms that it was recorded under, so a correction can't mend terms that were mistyped.
@@ -77,7 +80,7 @@ Of every route, including any that's added later:
 - When it's recorded, a load is shrunk by the terms in force, and a withdrawal at its bin's blend. Its dry bushels are its wet ones minus that shrink, apart from a withdrawal's least adjustment, as above.
 - A correction is of a load in its own bin, and leaves that bin as above.
 - A bin's blend and its lowest and highest moisture change only with an entry, and as that load or correction requires. The entry notes the moisture that it left.
-- Entries are numbered in turn and dated when they're recorded. None is edited or removed, and no bin is removed.
+- Entries are numbered in turn and dated when they're recorded. None is edited or removed.
 - Each change to a bin raises the number that `/live` watches.
 
 That last list is also checked at each write, and no route may skip its proof. It's about each change, so rows that are already saved aren't checked again. The proofs trust the library that stores the rows, and stop before HTTP and JSON. They show that the arithmetic of a load can't panic, but not that saving it can't fail. They don't rule out a panic in a correction, which would save nothing.

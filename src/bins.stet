@@ -1,11 +1,11 @@
-// The routes that add bins and show what they hold.
+// The routes that add and remove bins, and show what they hold.
 import error
 import json { Json }
 import server/http { Anyone, Created, NoLimit, Reply, Request, Response }
 import server/rules
 import server/verbs { Verbs }
 import ./shrink { Amount, Moisture }
-import ./state { database, Bin, BinName }
+import ./state { database, Bin, BinName, State }
 import ./stock { Stock }
 
 // The manager's screen shows every bin at once, so there can't be an unlimited number.
@@ -15,6 +15,7 @@ pub fn add_routes(edit router: http.Router<()>) {
   router.read("GET /bins", list)
   router.read("GET /bins/:name", show)
   router.write("POST /bins", add)
+  router.write("DELETE /bins/:name", remove)
 }
 
 // An empty bin's moistures are null.
@@ -68,4 +69,28 @@ fn add(_: Anyone<NoLimit>, request: Request, new: NewBin) -> Response {
     state.bins.insert(new.name, bin)
     Created(view(new.name, bin)).respond()
   })
+}
+
+fn remove(_: Anyone<NoLimit>, request: Request, name: Str) -> Response {
+  database.write(request, rules.no_caller(), (state, _) => {
+    remove_unused(edit state, name)
+    http.empty(204)
+  })
+}
+
+fn remove_unused(edit state: State, name: Str) {
+  bin = error.found(state.bins.get(name))
+  if bin.stock.wet > 0 {
+    fail error.conflict("The bin still has grain in it.", code: "not_empty")
+  }
+
+  if state.has_entries_in(name) {
+    fail error.conflict(
+      "The bin has had loads, and removing it would take them out of the ledgers.",
+      code: "has_entries",
+    )
+  }
+
+  state.bins.remove(name)
+  state.bins_removed += 1
 }

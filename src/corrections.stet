@@ -148,7 +148,7 @@ fn book_correction(
     fail error.bad_request("A delivery needs a moisture, and a withdrawal can't have one.")
   }
 
-  held = state.bins.get(name) else panic("a bin is never removed")
+  held = state.bins.get(name) else panic("a bin with entries is never removed")
   reworked = history.rework(state.entries_of(name), held.stock, corrects, weighing) catch e {
     fail match e {
       NoChange(_) => error.conflict("The load already stands that way.", code: "no_change")

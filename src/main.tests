@@ -891,6 +891,91 @@ test "whatever fails, a correction or a void that's sent again under its key is 
   })
 }
 
+fn remove_bin(name: Str) -> Reply { anonymous().delete("/bins/{name}") }
+
+fn bin_names() -> List<Text> {
+  shown = anonymous().get("/bins")
+  List.filled_by(shown.int_at("bins.size"), at => shown.text_at("bins.{at}.name"))
+}
+
+test "a removed bin leaves the list and the ledgers for good, and takes no entry's number" {
+  with_server(() => {
+    for name in ["north", "nroth"] { _ = add_bin(name) }
+    _ = deliver("north", "3000", "16")
+    rows = ledger("/ledgers/2027-03")
+    expect rows.size == 5
+
+    removal = remove_bin("nroth")
+    expect removal.status() == 204 and removal.body == ""
+    expect bin_names() == ["north"] and holdings("north") == "3000.0 2958.0 16.00"
+    expect ledger("/ledgers/2027-03") == rows[..3]
+    expect ledger("/ledgers/2027-02").all(row => row.starts_with("north,"))
+    expect deliver("north", "1", "16").int_at("entry") == 2
+
+    power_loss()
+    start([])
+    expect bin_names() == ["north"]
+  })
+}
+
+test "a bin is removed by its exact name, and is then as unknown as one that was never added" {
+  with_server(() => {
+    _ = add_bin("nroth")
+    for name in ["NROTH", "south"] { expect remove_bin(name).status() == 404 }
+    office = anonymous().with_header("idempotency-key", "removal-1")
+    for _ in 0..2 { expect office.delete("/bins/nroth").status() == 204 }
+
+    expect remove_bin("nroth").status() == 404
+    for path in ["/bins/nroth", "/bins/nroth/ledgers/2027-03"] {
+      expect anonymous().get(path).status() == 404
+    }
+
+    expect deliver("nroth", "1", "15").status() == 404 and withdraw("nroth", "1").status() == 404
+  })
+}
+
+test "a removed bin's name is free, in capitals or not, for a bin that starts out new" {
+  name = each("Pile", "pile")
+  with_server(() => {
+    _ = add_bin("pile")
+    expect remove_bin("pile").status() == 204
+    expect add_bin(name).status() == 201
+    ticket = deliver(name, "1000", "20")
+    expect ticket.status() == 201 and ticket.int_at("entry") == 1
+    expect holdings(name) == "1000.0 930.0 20.00"
+  })
+}
+
+fn expect_bin_stays(name: Str, why: Str, message: Str) {
+  shown = anonymous().get("/bins").body
+  rows = ledger("/ledgers/2027-03")
+  reply = remove_bin(name)
+  expect refusal(reply) == why and reply.text_at("message").contains(message)
+  expect anonymous().get("/bins").body == shown and ledger("/ledgers/2027-03") == rows
+}
+
+test "a bin with any wet bushels isn't removed, even if it shows no dry ones" {
+  with_server(() => {
+    _ = add_bin("north")
+    _ = deliver("north", "0.1", "15")
+    fill("south", ["10", "20"])
+    _ = withdraw("south", "1950")
+    expect holdings("south") == "50.0 0.0 15.00"
+    for name in ["north", "south"] { expect_bin_stays(name, "409 not_empty", "has grain") }
+  })
+}
+
+test "an empty bin that has had loads isn't removed, so they stay listed and can be corrected" {
+  is_voided = each(false, true)
+  with_server(() => {
+    fill("north", ["20"])
+    _ = if is_voided { void(1) } else { withdraw("north", "1000") }
+    expect holdings("north") == "0.0 0.0 null"
+    expect_bin_stays("north", "409 has_entries", "has had loads")
+    expect correct(1, "1100", "20").status() == 201
+  })
+}
+
 // These are in the model's units. The wettest loads are too wet for the steepest factors.
 type Tenths = Int where 1 <= it <= 20_000
 type Reading = Int where 0 <= it <= 4_000

@@ -21,12 +21,18 @@ pub type State {
   // by number, from 1
   pub entries: store.Table<Int, Entry, store.InMemory, EntryIndexes> = store.Table(),
   pub terms: Terms = usual_terms,
+  pub bins_removed: Int = 0,
 }
 
 pub State is store.Tables
 
 // A number that rises with each change to the bins, as `rules` shows.
-pub fn State.revision(self) -> Int { @bins.size() + @entries.size() }
+pub fn State.revision(self) -> Int {
+  bins_added = @bins.size() + @bins_removed
+  bins_added + @bins_removed + @entries.size()
+}
+
+pub fn State.has_entries_in(self, name: Str) -> Bool { @entries.count_by(it => it.bin, name) > 0 }
 
 // Saves the next entry along with the bin as it left it, and returns the entry's number.
 pub fn State.record(edit self, name: Str, bin: Bin, take event: Event, at: Moment) -> Int {
@@ -68,11 +74,23 @@ EntryIndexes is store.Indexes<Int, Entry> {
 
 pub State is saved_state.Stored {
   fn rules(before: State, after: State, edit tx: Tx) {
-    State { bins, entries, terms: _ } = after
+    State { bins, entries, terms: _, bins_removed: _ } = after
 
-    bins_stay = bins.all_changes(before.bins, (_, _, new_bin) => new_bin is not none)
-    kept_bins_stay = tx.keeps_rule("a bin is never removed", bins_stay)
-    proved require kept_bins_stay
+    grain_stays = bins.all_changes(before.bins, (_, old_bin, new_bin) => {
+      new_bin is not none or old_bin?.stock.wet == some(0)
+    })
+
+    kept_grain_stays = tx.keeps_rule("a bin with grain is never removed", grain_stays)
+    proved require kept_grain_stays
+
+    used_bins_stay = bins.all_changes(before.bins, (name, _, new_bin) => {
+      new_bin is not none or not after.has_entries_in(name)
+    })
+
+    kept_used_bins_stay = tx.keeps_rule("a bin with entries is never removed", used_bins_stay)
+
+    // **No lost history.** The sheets list entries by bin, and a new bin could take over the name.
+    proved require kept_used_bins_stay
 
     entries_stay = entries.all_old_rows(before.entries, _ => false)
     kept_entries_stay = tx.keeps_rule("an entry is never edited or removed", entries_stay)
@@ -191,6 +209,11 @@ pub State is saved_state.Stored {
 
     // **No silent change.** The live screen watches the revision.
     proved require kept_screen_is_told
+
+    // Otherwise two changes could cancel out before the screen looks.
+    never_falls = after.revision() >= before.revision()
+    kept_never_falls = tx.keeps_rule("the revision never falls", never_falls)
+    proved require kept_never_falls
 
     // The sheets rely on the numbers for the order that entries were recorded in.
     in_turn = entries.all_changes(before.entries, (number, _, _) => {

@@ -52,8 +52,27 @@ fn broken_by_booking(tamper: fn(edit Booking)) -> Text {
   })
 }
 
-test "a bin is never removed" {
-  expect broken_by(state => state.bins.remove("south")).contains("never removed")
+fn remove_bin(edit state: State, name: Str) {
+  state.bins.remove(name)
+  state.bins_removed += 1
+}
+
+test "a bin with grain is never removed" {
+  expect broken_by(state => remove_bin(edit state, "south")) == ""
+  expect broken_by(state => remove_bin(edit state, "north")).contains("with grain")
+}
+
+test "a bin with entries is never removed, even once it's empty" {
+  var before = filled(), bin = before.bins.get("north") else panic("north exists")
+  load = bin.stock.withdraw(usual_terms, 2000.0)
+  booking = Booking { kind: :withdrawal, terms: usual_terms, load }
+  _ = before.record("north", bin, :load(booking), no_time)
+  expect broken_from(before, state => remove_bin(edit state, "north")).contains("with entries")
+}
+
+test "a removal raises the revision, and nothing lowers it" {
+  expect broken_by(state => state.bins.remove("south")).contains("raises the revision")
+  expect broken_by(state => { state.bins_removed -= 1 }).contains("never falls")
 }
 
 test "an entry is never edited or removed" {
