@@ -553,14 +553,14 @@ test "a load that's dated years out leaves the months that are over as they were
 // at 20% and 1,000 at 16%, and 1,500 went out. The standard was set to 13%, and 100 went out.
 const saved_v1: [(Str, [u8])] = embed "../test/saved_v1/"
 
-fn with_saved_v1(scenario: fn()) {
-  paths = saved_v1.map(((name, _)) => "data/{name}")
-  files = List.filled_by(paths.size, at => (paths[at][..], saved_v1[at].1))
+fn with_saved(folder: [(Str, [u8])], scenario: fn()) {
+  paths = folder.map(((name, _)) => "data/{name}")
+  files = List.filled_by(paths.size, at => (paths[at][..], folder[at].1))
   scenarios.run(main, files: files, scenario)
 }
 
 test "loads that an earlier build saved are read as they were" {
-  with_saved_v1(() => {
+  with_saved(saved_v1, () => {
     expect ledger("/ledgers/2027-01")[1..5] == [
       "north,delivery,2027-01-07 14:32:30,1,20.00,15.00,1.4000,1000.0,70.0,0.0,930.0,1000.0,930.0,20.00,,",
       "north,delivery,2027-01-07 14:32:30,2,16.00,15.00,1.4000,1000.0,14.0,0.0,986.0,2000.0,1916.0,18.00,,",
@@ -717,7 +717,7 @@ test "later withdrawals are charged afresh, each under the terms that it was rec
 }
 
 test "a load that an earlier build saved can be corrected" {
-  with_saved_v1(() => {
+  with_saved(saved_v1, () => {
     expect_each_load_keeps_its_terms()
     kill()
     start([])
@@ -973,6 +973,93 @@ test "an empty bin that has had loads isn't removed, so they stay listed and can
     expect holdings("north") == "0.0 0.0 null"
     expect_bin_stays("north", "409 has_entries", "has had loads")
     expect correct(1, "1100", "20").status() == 201
+  })
+}
+
+// The data folder as the last build without removals wrote it. North and nroth were added, and
+// north got 1,000 at 20%, which was voided.
+const saved_v2: [(Str, [u8])] = embed "../test/saved_v2/"
+
+test "a bin that an earlier build saved can be removed, unless it has had loads" {
+  with_saved(saved_v2, () => {
+    expect remove_bin("nroth").status() == 204
+    expect refusal(remove_bin("north")) == "409 has_entries"
+    kill()
+    start([])
+    expect bin_names() == ["north"]
+  })
+}
+
+test "an open screen is told of each removal, whatever is added straight after it" {
+  with_server(() => {
+    for name in ["nroth", "south"] { _ = add_bin(name) }
+    live = anonymous().stream("/live")
+    expect next_view(live).int_at("bins.size") == 2
+    _ = remove_bin("nroth")
+    expect next_view(live).int_at("bins.size") == 1
+
+    _ = remove_bin("south")
+    _ = add_bin("north")
+    expect follow(live) == anonymous().get("/bins").body and bin_names() == ["north"]
+    expect remove_bin("south").status() == 404 and live.read_for(20s).is_empty()
+  })
+}
+
+test "a removal and an addition that come together don't cancel out on the screen" {
+  with_server(() => {
+    _ = add_bin("south")
+    live = anonymous().stream("/live")
+    _ = next_view(live)
+    (shown, _) = simulate(
+      only: [],
+      () => tasks.all(
+        () => follow(live),
+        () => tasks.all(() => remove_bin("south"), () => add_bin("north")),
+      ),
+    )
+
+    expect shown == anonymous().get("/bins").body and bin_names() == ["north"]
+  })
+}
+
+test "of a bin's removal and its first delivery that come together, only one gets through" {
+  with_server(() => {
+    _ = add_bin("north")
+    (removal, ticket) = simulate(
+      only: [],
+      () => tasks.all(() => remove_bin("north"), () => deliver("north", "1000", "20")),
+    )
+
+    if removal.status() == 204 {
+      expect ticket.status() == 404 and bin_names().is_empty()
+    } else {
+      expect ticket.status() == 201 and refusal(removal) == "409 not_empty"
+      expect holdings("north") == "1000.0 930.0 20.00"
+    }
+  })
+}
+
+test "whatever fails, a removal that's sent again under its key is done once" {
+  with_server(() => {
+    _ = add_bin("pile")
+    office = anonymous().with_header("idempotency-key", "removal-1")
+    _ = simulate(() => office.delete("/bins/pile"))
+    expect office.delete("/bins/pile").status() == 204 and bin_names().is_empty()
+
+    // A late retry leaves a new bin of that name alone.
+    _ = add_bin("pile")
+    expect office.delete("/bins/pile").status() == 204 and bin_names() == ["pile"]
+    expect refusal(office.delete("/bins/north")) == "409 key_reused"
+  })
+}
+
+test "a removed bin makes room for one more, and no more" {
+  with_server(() => {
+    for number in 0..1_000 { expect add_bin("bin-{number}").status() == 201 }
+    expect refusal(add_bin("extra")) == "409 too_many_bins"
+    expect remove_bin("bin-7").status() == 204
+    expect add_bin("extra").status() == 201
+    expect refusal(add_bin("bin-7")) == "409 too_many_bins"
   })
 }
 

@@ -1,7 +1,7 @@
 // Runs the built server at its largest sizes, with real sockets and files: every bin that it
-// allows, the biggest load, a busy month from several scales at once, and a correction that's
-// 20,000 loads back. Then it kills the server, and checks that the ledger it reads back adds up to
-// what each bin shows.
+// allows, the biggest load, a busy month from several scales at once, a correction that's 20,000
+// loads back, and a removal. Then it kills the server, and checks that the ledger it reads back
+// adds up to what each bin shows.
 import csv
 import exec
 import json { Json }
@@ -57,6 +57,11 @@ fn start() -> exec.Child {
 
 fn add_bin(api: web.Client, name: Str) {
   _ = api.post_json<Bin>("/bins", json.encode(NewBin { name }))
+}
+
+// Returns the status.
+fn remove_bin(api: web.Client, name: Str) -> Int? {
+  api.send("/bins/{name}", web.Request { method: "DELETE" }).status()
 }
 
 fn deliver(api: web.Client, bin: Str, wet_bushels: Bushels, moisture: Int) -> Ticket {
@@ -148,6 +153,9 @@ fn main() {
   _ = tasks.map_index(scales, _ => run_scale(api))
   correct_an_old_load(api)
   last = deliver(api, "bin-2", 0.1, 0)
+  if remove_bin(api, "bin-0") != some(409) { panic("a bin with grain was removed") }
+  if remove_bin(api, "bin-4") != some(204) { panic("an unused bin wasn't removed") }
+  add_bin(api, "extra")
 
   _ = exec.stop(server, :kill, 0s)
   server = start()

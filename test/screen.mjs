@@ -315,6 +315,17 @@ for (let second = 0; second < 300; second++) {
   assert.deepEqual(page.status(), live, "a day with no loads isn't taken for a lost server");
 }
 
+const remove = async bin => assert.equal((await fetch(address(`/bins/${bin}`), { method: "DELETE" })).status, 204);
+const names = () => page.rows().map(row => row.Bin);
+
+await post("/bins", { name: "south" });
+await becomes(names, ["bin-9", "bin-10", "south"], "another bin appears");
+await remove("bin-9");
+await becomes(names, ["bin-10", "south"], "a removed bin goes");
+await remove("south");
+await post("/bins", { name: "north" });
+await becomes(names, ["bin-10", "north"], "a removal and an addition don't cancel out");
+
 page.submit("2027-01");
 assert.deepEqual(page.opened, ["/ledgers/2027-01"]);
 assert.equal((await fetch(address(page.opened[0]))).status, 200);
