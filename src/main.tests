@@ -1074,6 +1074,8 @@ type Action =
   | leave(BinId, u8)  // Withdraws all but this many tenths, since charges are adjusted there.
   | correct(u8, Tenths, Reading)  // This and `void` pick an entry by counting round the ledger.
   | void(u8)
+  | add_bin(BinId)
+  | remove_bin(BinId)
   | set_terms(Reading, Factor)
   | set_clock(model.Time)
   | power_cut
@@ -1130,6 +1132,10 @@ fn load_outcome(entry: Int) -> Text {
   "{shown.text_at("kind")} {shown.text_at("bin")} {both.join(" ")}"
 }
 
+fn status_or_refusal(reply: Reply) -> Text {
+  if reply.status() < 300 { "{reply.status()}" } else { refusal(reply) }
+}
+
 fn act_on_both(edit plain: Elevator, action: Action) {
   set_clock(plain.time.utc)
   match action {
@@ -1141,6 +1147,8 @@ fn act_on_both(edit plain: Elevator, action: Action) {
     :leave(bin, left) => withdraw_from_both(edit plain, bin, max(plain.held(bin).wet - left, 1))
     :correct(pick, wet, moisture) => correct_in_both(edit plain, pick, (wet, moisture))
     :void(pick) => correct_in_both(edit plain, pick, none)
+    :add_bin(bin) => expect status_or_refusal(add_bin(bin.name)) == plain.add(bin)
+    :remove_bin(bin) => expect status_or_refusal(remove_bin(bin.name)) == plain.remove(bin)
     :set_terms(standard, factor) => {
       body = "\{\"standard_moisture\":{fixed(standard, 2)},\"shrink_factor\":{fixed(factor, 4)}}"
       expect anonymous().put("/terms", body).body == body
@@ -1155,12 +1163,20 @@ fn act_on_both(edit plain: Elevator, action: Action) {
   }
 }
 
+// A removed bin has no sheets, and so no rows.
+fn bin_ledger(plain: Elevator, bin: BinId, month: Str) -> List<Text> {
+  path = "/bins/{bin.name}/ledgers/{month}"
+  if plain.bins().has(bin) { return ledger(path) }
+  expect anonymous().get(path).status() == 404
+  []
+}
+
 // Whichever month an entry is put in, a bin's sheets have to list each of its entries once and in
 // turn, and every balance has to be what the bin really held at that point.
 fn expect_true_history(plain: Elevator, bin: BinId) {
   var unlisted = plain.history(bin).reversed(), held = "0.0,0.0,"
   for (month, _) in model.months {
-    for row in ledger("/bins/{bin.name}/ledgers/{month}") {
+    for row in bin_ledger(plain, bin, month) {
       cells = row.split(',').list()
       if cells[3].to_int() is some(listed) {
         (number, held_after) = unlisted.pop() else panic("an entry is listed twice")
@@ -1182,16 +1198,16 @@ fn compare_with_model(actions: [Action]) {
     for bin in BinId.all { expect add_bin(bin.name).status() == 201 }
     for action in actions {
       act_on_both(edit plain, action)
-      views = BinId.all.map(bin => plain.view(bin)).join(",")
+      views = plain.bins().map(bin => plain.view(bin)).join(",")
       expect anonymous().get("/bins").json_at("bins") == "[{views}]"
     }
 
     for entry in 1..=plain.entries() { expect load_outcome(entry) == plain.load(entry) }
     for bin in BinId.all { expect_true_history(plain, bin) }
     for (month, last_day) in model.months {
-      path = "/ledgers/{month}"
-      expect ledger(path) == BinId.all.flat_map(bin => plain.sheet(bin, month, last_day))
-      expect ledger("/bins/north{path}") == plain.sheet(:north, month, last_day)
+      expect ledger("/ledgers/{month}")
+        == BinId.all.flat_map(bin => plain.sheet(bin, month, last_day))
+      expect bin_ledger(plain, :north, month) == plain.sheet(:north, month, last_day)
     }
   })
 }
@@ -1205,9 +1221,9 @@ test "tickets, bins and sheets agree with a plain model" (actions: Actions) {
 test "they still agree after a busy season" (seed: u64) {
   set_time_limit(120s)
   var rng = random.new(seed), actions = List<Action>()
-  for _ in 0..100 {
+  for _ in 0..112 {
     bin = BinId.all[rng.below(3)]
-    actions.push(match rng.below(25) {
+    actions.push(match rng.below(28) {
       0 => :set_terms(1_300 + rng.below(300), 10_000 + rng.below(10_000))
       1..=3 => :set_clock(model.Time.all[rng.below(model.Time.all.size)])
       4 => :leave(bin, 0)
@@ -1215,6 +1231,8 @@ test "they still agree after a busy season" (seed: u64) {
       6..=10 => :withdraw(bin, 1 + rng.below(15_000))
       11..=13 => :correct(u8(rng.below(256)), 1 + rng.below(20_000), 1_000 + rng.below(1_500))
       14..=15 => :void(u8(rng.below(256)))
+      16 => :remove_bin(bin)
+      17..=18 => :add_bin(bin)
       else => :deliver(bin, 1 + rng.below(20_000), 1_000 + rng.below(1_500))
     })
   }

@@ -122,6 +122,7 @@ pub type Elevator {
   pub time: Time = :mid_march,
   pub standard: Int = 1500,
   pub factor: Int = 14_000,
+  removed: List<BinId> = [],
   recorded: List<Line> = [],  // as first ticketed
   lines: List<Line> = [],     // as they stand, without those that are voided
   rows: List<Row> = [],
@@ -131,6 +132,23 @@ pub fn Elevator.new() -> Elevator { Elevator {} }
 pub fn Elevator.held(self, bin: BinId) -> Held { held_after(@lines, bin) }
 pub fn Elevator.entries(self) -> Int { @rows.size }
 
+pub fn Elevator.bins(self) -> List<BinId> { BinId.all.filter(bin => not @removed.has(bin)) }
+
+// This and `remove` return the status, and then any refusal's code.
+pub fn Elevator.add(edit self, bin: BinId) -> Text {
+  if not @removed.has(bin) { return "409 name_taken" }
+  @removed.retain(other => other != bin)
+  "201"
+}
+
+pub fn Elevator.remove(edit self, bin: BinId) -> Text {
+  if @removed.has(bin) { return "404 not_found" }
+  if @held(bin).wet > 0 { return "409 not_empty" }
+  if @rows.any(row => row.bin == bin) { return "409 has_entries" }
+  @removed.push(bin)
+  "204"
+}
+
 // This and `withdraw` return the status, and then the ticket's figures or the refusal's code.
 pub fn Elevator.deliver(edit self, bin: BinId, wet: Int, moisture: Int) -> Text {
   @book(bin, 1, wet, moisture)
@@ -139,6 +157,7 @@ pub fn Elevator.deliver(edit self, bin: BinId, wet: Int, moisture: Int) -> Text 
 pub fn Elevator.withdraw(edit self, bin: BinId, wet: Int) -> Text { @book(bin, -1, wet, 0) }
 
 fn Elevator.book(edit self, bin: BinId, sign: Int, wet: Int, moisture: Int) -> Text {
+  if @removed.has(bin) { return "404 not_found" }
   entry = @rows.size + 1
   asked = Line { entry, bin, sign, wet, moisture, standard: @standard, factor: @factor }
   line = worked_out(@lines, asked) catch refused { return refused.why }
@@ -227,6 +246,7 @@ fn Elevator.count_early(self, is_early: fn(Row) -> Bool) -> Int {
 
 // A bin's rows in the sheet for a month.
 pub fn Elevator.sheet(self, bin: BinId, month: Str, last_day: Int) -> List<Text> {
+  if @removed.has(bin) { return [] }
   start = @count_early(row => row.time.month() < month)
   end = @count_early(row => row.time.month() <= month)
   opening = "{bin.name},opening,{month}-01 00:00:00,,,,,,,,,{@balance(bin, start)},,"
