@@ -79,6 +79,20 @@ fn remove(_: Anyone<NoLimit>, request: Request, name: Str) -> Response {
 }
 
 fn remove_unused(edit state: State, name: Str) {
+  // **An unused bin can be removed,** and no other can.
+  claim succeeds
+    == ((old state).bins.row(name) is some(bin)
+      and bin.stock.wet == 0
+      and every number: Int { (old state).entries.row(number)?.bin != some(name) })
+
+  claim if succeeds { state.bins.row(name) is none }
+  claim if fails { identical(state, old state) }
+
+  // **Nothing else is touched.**
+  claim state.bins.differs_only_at(old state.bins, name)
+    and identical(state.entries, old state.entries)
+    and state.terms == old state.terms
+
   bin = error.found(state.bins.get(name))
   if bin.stock.wet > 0 {
     fail error.conflict("The bin still has grain in it.", code: "not_empty")
