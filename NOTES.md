@@ -26,6 +26,7 @@ Rules 1 to 6 and 8 speak of a bin's loads as they stand: each with its latest co
 - There's no sign-in, and the server runs on a private network. Anyone who can reach it can record loads and change the terms.
 - There's one standard and one shrink factor for the whole elevator, whatever the crop. They start at 15.00% and 1.40% a point.
 - Anyone can correct or void any load, however old. A correction can't change a load's bin, its kind or its date.
+- Anyone can remove a bin that has had no loads. A body that's sent with a removal is ignored.
 - A correction is `no_change` only if the load already has those wet bushels and that moisture. Any other is an entry, even if its four changes are all zero.
 - A reason is kept just as it was sent. Its length is counted in Unicode code points, and tabs, line breaks and other blank characters count as spaces.
 - A withdrawal's correction can't have a `moisture`, not even null.

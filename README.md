@@ -56,7 +56,7 @@ A bin's removal is refused with 409 `not_empty` if it has any wet bushels, or el
 ## Limits
 - One pair of terms serves every bin. A load keeps the terms that it was recorded under, so a correction can't mend terms that were mistyped.
 - A correction goes through all of its bin's loads, and other writes wait for it. That took about 15 ms for a bin of 20,000 loads, and 0.7 s for a million.
-- This build reads the data of builds that had no corrections, but they can't read what it writes. Back up `DATA` before its first run.
+- This build reads the data of earlier builds. Those that had no corrections can't read what it writes, and those that had no removals can't once a bin has been removed. Back up `DATA` before its first run.
 - Keep the server's clock right. A load that's dated by a wrong clock goes in the month of the loads around it. So a rightly dated load can land in another month, if as many beside it have wrong dates, and a month that's over can change.
 - A spreadsheet may show a bin's name as a date if it looks like one, such as `Dec27` or `MAR1`. Choose another name, or import that column as text.
 
@@ -75,13 +75,18 @@ Of one correction or void:
 - At no point in the corrected order have more wet bushels gone out than had come in.
 - It's booked as a new entry, with the numbers and the reason that the route passes on, and its answer has the figures that were stored. From then on the load counts as it says, until the next one.
 
+Of one removal:
+- It's accepted just when a bin has that exact name, no wet bushels and no entries, and that bin is then gone from the stored data. A refusal changes nothing.
+- No other bin changes, and nor does any entry or the terms.
+
 Of every route, including any that's added later:
 - A bin's dry and wet bushels stay equal to the sum of its entries: deliveries minus withdrawals, plus what corrections booked.
 - When it's recorded, a load is shrunk by the terms in force, and a withdrawal at its bin's blend. Its dry bushels are its wet ones minus that shrink, apart from a withdrawal's least adjustment, as above.
 - A correction is of a load in its own bin, and leaves that bin as above.
 - A bin's blend and its lowest and highest moisture change only with an entry, and as that load or correction requires. The entry notes the moisture that it left.
 - Entries are numbered in turn and dated when they're recorded. None is edited or removed.
-- Each change to a bin raises the number that `/live` watches.
+- No bin is removed while it has grain, or if it has any entry.
+- Each addition, change or removal of a bin raises the number that `/live` watches, and nothing lowers it.
 
 That last list is also checked at each write, and no route may skip its proof. It's about each change, so rows that are already saved aren't checked again. The proofs trust the library that stores the rows, and stop before HTTP and JSON. They show that the arithmetic of a load can't panic, but not that saving it can't fail. They don't rule out a panic in a correction, which would save nothing.
 
@@ -89,10 +94,11 @@ That last list is also checked at each write, and no route may skip its proof. I
 - That the routes pass on the bin and the numbers that were sent, and write their replies correctly, with the right status and code for each refusal, and the right load in its message.
 - A correction's changes to shrink and adjustment, and what `GET /loads/:entry` shows.
 - That a load's kind, wet bushels and moisture are read back rightly from its entry. The proofs of a correction share that step with the code.
-- The spreadsheets. Every cell is compared with a plain model (src/model.tests), on generated loads, corrections and voids over three bins and several months, with new terms, power cuts and a clock that's set back or years ahead. So are the tickets, the corrections' answers, `GET /loads/:entry` and `GET /bins`. The same runs check that each entry is listed once, and that every balance is one that its bin held.
+- The spreadsheets. Every cell is compared with a plain model (src/model.tests), on generated loads, corrections and voids over three bins and several months, with bins removed and added again, new terms, power cuts and a clock that's set back or years ahead. So are the tickets, the corrections' answers, `GET /loads/:entry` and `GET /bins`. The same runs check that each entry is listed once, and that every balance is one that its bin held.
 - That a reason which starts like a formula is marked with a `'` in a sheet, or is quoted if a space comes first. No spreadsheet was tried.
 - That loads which an earlier build saved (test/saved_v1) are read as they were and can be corrected, and that a correction 20,000 loads back takes under two seconds.
-- That `/live` sends an event when the bins change.
+- That a removed bin is gone from `GET /bins`, the screen and the sheets, leaves the other bins' rows as they were, and frees its name and its place among the 1,000. That a removal survives a power cut, is done once under a key, works on a bin that an earlier build saved (test/saved_v2), and can't get through along with the bin's first delivery.
+- That `/live` sends an event when the bins change, even if one is removed just as another is added.
 - That loads and corrections survive crashes and power cuts, that a retry is recorded once, and that two trucks can't take the same grain or be charged the same dry bushels. A truck and a void can't take the same grain either.
 - That over many loads, the blend stays with a model that follows each delivery separately.
 - That the manager's page puts each figure under its heading, shows a bin's moisture for as long as it has grain, refreshes, says within half a minute when it has lost the server, even if the connection only goes silent, catches up, and asks for the chosen month's ledger. test/screen.sh runs its script against the built server, with a stand-in for the browser. It needs `nodejs`, and is reported as skipped without it.
