@@ -63,17 +63,19 @@ A bin's removal is refused with 409 `not_empty` if it has any wet bushels, or el
 ## What's proved
 Of one load:
 - A load at or below standard moisture shrinks by zero. A wetter one shrinks by the factor for each point above it, to the nearest tenth of a bushel, and wetter grain never shrinks less.
-- A withdrawal is charged at its bin's blended moisture, and leaves the blend of what remains as it was. The charge is its wet bushels minus its shrink, moved by the least that leaves the bin's dry bushels between zero and the wet ones that remain. It's never negative, and never more than the load's wet bushels.
-- A delivery is refused only as too wet, or else for taking its bin past 100 million bushels. A withdrawal is refused only as more than the bin's wet bushels, or else as too wet, and so never for want of dry bushels. The first reason that applies is the one given.
-- Any other load for a bin that exists is accepted. It's booked in that bin as a new entry, with the numbers that the route passes on, and its ticket has the figures that were stored.
+- A withdrawal is charged at its bin's blended moisture, and leaves the blend of what remains as it was.
+- That charge is the load's wet bushels minus its shrink. It's adjusted only as far as it takes to keep the bin's dry bushels between zero and its wet ones. It's never negative, and never more than the load's wet bushels.
+- A delivery is refused only if it's too wet, or would take its bin past 100 million bushels. A withdrawal is refused only if it's more than the bin's wet bushels, or too wet. It's never refused for want of dry bushels.
+- Any other load for a bin that exists is accepted. It's booked in that bin as a new entry, and its ticket has the figures that were stored.
 - A delivery is weighted into the blend by its wet bushels, and never moves the blend away from its own moisture, or past it. The blend lies between the lowest and highest moisture delivered since the bin was last empty.
 - A bin's dry bushels are never negative, and never more than its wet ones.
 
 Of one correction or void:
-- It leaves its bin just as a new bin would be after the same loads, in the same order and under their own terms, with this one put right. Each of the others counts as its latest correction left it. No other bin changes.
-- It's accepted unless its number isn't a load's, it would change the load's kind, the load already stands that way, or one of those loads would be refused. The earliest such refusal is the one that's found. A refusal changes nothing.
+- It leaves its bin just as if this load had been right from the start, or never recorded if it's voided. Every load keeps its place in the order, its own terms and its latest correction. No other bin changes.
+- It's refused if its number isn't a load's, if the load already stands that way, or if that load or a later one would have been refused. A refusal changes nothing.
+- Any other is accepted if it passes one more check, which is only tested: a delivery stays a delivery, a withdrawal stays a withdrawal, and either can be voided.
 - At no point in the corrected order have more wet bushels gone out than had come in.
-- It's booked as a new entry, with the numbers and the reason that the route passes on, and its answer has the figures that were stored. From then on the load counts as it says, until the next one.
+- It's booked as a new entry, with its reason, and its answer has the figures that were stored. It stands until that load is next corrected or voided.
 
 Of one removal:
 - It's accepted just when a bin has that exact name, no wet bushels and no entries, and that bin is then gone from the stored data. A refusal changes nothing.
@@ -81,19 +83,24 @@ Of one removal:
 
 Of every route, including any that's added later:
 - A bin's dry and wet bushels stay equal to the sum of its entries: deliveries minus withdrawals, plus what corrections booked.
-- When it's recorded, a load is shrunk by the terms in force, and a withdrawal at its bin's blend. Its dry bushels are its wet ones minus that shrink, apart from a withdrawal's least adjustment, as above.
+- When it's recorded, a load is shrunk by the terms in force, and a withdrawal at its bin's blend. Its dry bushels are its wet ones minus that shrink, apart from a withdrawal's adjustment, as above.
 - A correction is of a load in its own bin, and leaves that bin as above.
-- A bin's blend and its lowest and highest moisture change only with an entry, and as that load or correction requires. The entry notes the moisture that it left.
+- A bin's blend and its lowest and highest moisture change only with an entry, and as that load or correction requires. The entry records the bin's new moisture.
 - Entries are numbered in turn and dated when they're recorded. None is edited or removed.
 - No bin is removed while it has grain, or if it has any entry.
-- Each addition, change or removal of a bin raises the number that `/live` watches, and nothing lowers it.
+- Each addition, change or removal of a bin raises a counter, and nothing lowers it. That `/live` then tells the screen is only tested.
 
-That last list is also checked at each write, and no route may skip its proof. It's about each change, so rows that are already saved aren't checked again. The proofs trust the library that stores the rows, and stop before HTTP and JSON. They show that the arithmetic of a load can't panic, but not that saving it can't fail. They don't rule out a panic in a correction, which would save nothing.
+That last list is also checked at each write, and no route may skip its proof. Data that's already saved isn't checked again.
+
+Where the proofs stop:
+- They start once a request has been read, and end before its reply is written. So it's only tested that what's booked is what was sent, and that a refusal gives the right reason and names the right load.
+- They trust the library that stores the data, and don't promise that saving succeeds.
+- A load's arithmetic can't crash. That isn't proved of a correction's, but a crash there would save nothing.
 
 ## What's only tested
-- That the routes pass on the bin and the numbers that were sent, and write their replies correctly, with the right status and code for each refusal, and the right load in its message.
+- That the routes pass on the bin and the numbers that were sent, and write their replies correctly, with the right status and code for each refusal, and the earliest refused load in a correction's message.
 - A correction's changes to shrink and adjustment, and what `GET /loads/:entry` shows.
-- That a load's kind, wet bushels and moisture are read back rightly from its entry. The proofs of a correction share that step with the code.
+- That a load's kind, wet bushels and moisture are read back rightly from its entry, and that a correction can void either kind of load but can't change its kind. The proofs of a correction take both steps on trust.
 - The spreadsheets. Every cell is compared with a plain model (src/model.tests), on generated loads, corrections and voids over three bins and several months, with bins removed and added again, new terms, power cuts and a clock that's set back or years ahead. So are the tickets, the corrections' answers, `GET /loads/:entry` and `GET /bins`. The same runs check that each entry is listed once, and that every balance is one that its bin held.
 - That a reason which starts like a formula is marked with a `'` in a sheet, or is quoted if a space comes first. No spreadsheet was tried.
 - That loads which an earlier build saved (test/saved_v1) are read as they were and can be corrected, and that a correction 20,000 loads back takes under two seconds.
