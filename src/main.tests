@@ -5,7 +5,8 @@ import random
 import tasks
 import time
 import server/scenarios {
-  OpenStream, Reply, anonymous, checkpoint, kill, move_clock, power_loss, start,
+  OpenStream, Reply, TestClient, anonymous, checkpoint, day, kill, move_clock, power_loss, start,
+  wait,
 }
 import ./model { fixed, BinId, Elevator }
 
@@ -1238,4 +1239,101 @@ test "they still agree after a busy season" (seed: u64) {
   }
 
   compare_with_model(actions)
+}
+
+// The server takes each client's address from a header, as it would from a proxy.
+fn with_computers(scenario: fn()) {
+  scenarios.run(main, settings: ["STET_BEHIND_PROXY=http"], scenario)
+}
+
+fn keyed(key: Str, computer: Int = 1) -> TestClient {
+  anonymous()
+    .with_header("idempotency-key", key)
+    .with_header("x-forwarded-for", "192.168.1.{computer}")
+}
+
+const the_truck = `{"wet_bushels":1000,"moisture":20}`
+
+fn send_truck(key: Str, computer: Int = 1, body: Str = the_truck) -> Reply {
+  keyed(key, computer).post("/bins/north/deliveries", body)
+}
+
+fn expect_repeat(reply: Reply, first: Reply) {
+  expect reply.status() == first.status() and reply.body == first.body
+  expect reply.header("x-already-done") == "1" and not first.contains("x-already-done")
+}
+
+fn expect_reused(reply: Reply) {
+  expect refusal(reply) == "409 key_reused" and reply.header("x-key-conflict") == "key_reused"
+}
+
+test "a ticket is booked once, whichever computer sends it and however it's written" {
+  with_computers(() => {
+    _ = add_bin("north")
+    ticket = send_truck("4711")
+    expect ticket.status() == 201 and ticket.int_at("entry") == 1
+    for computer in [2, 1] {
+      for body in [`{"moisture": 20.00, "wet_bushels": 1000.0}`, the_truck] {
+        expect_repeat(send_truck("4711", computer, body), ticket)
+      }
+    }
+
+    expect_reused(send_truck("4711", 3, `{"wet_bushels":1001,"moisture":20}`))
+    expect_reused(keyed("4711", 3).post("/bins/north/withdrawals", `{"wet_bushels":100}`))
+    expect_reused(keyed("4711", 3).post("/bins", `{"name":"south"}`))
+    expect bin_names() == ["north"] and load_outcome(2) == "404 not_found"
+    expect holdings("north") == "1000.0 930.0 20.00"
+  })
+}
+
+test "a refused request uses up no key, and copies that come together are booked once" {
+  with_computers(() => {
+    _ = add_bin("north")
+    expect refusal(keyed("9").post("/bins/north/withdrawals", `{"wet_bushels":100}`))
+      == "409 not_enough_grain"
+    tickets = simulate(only: [], () => tasks.map_index(4, at => send_truck("9", 1 + at % 2)))
+    for ticket in tickets {
+      expect ticket.status() == 201 and ticket.int_at("entry") == 1
+      expect ticket.body == tickets[0].body
+    }
+
+    expect holdings("north") == "1000.0 930.0 20.00"
+  })
+}
+
+test "a key stays used however late its repeat comes, and whatever the clock says" {
+  with_computers(() => {
+    _ = add_bin("north")
+    first = send_truck("4711")
+    wait(25h, jumps: 10)
+    expect_repeat(send_truck("4711"), first)
+    wait(day * 400, jumps: 10)
+    power_loss()
+    start([])
+    expect_repeat(send_truck("4711"), first)
+
+    set_clock("2001-01-01T00:00:00Z")
+    second = send_truck("4712")
+    expect second.int_at("entry") == 2
+    set_clock("2028-04-06T12:00:00Z")
+    expect_repeat(send_truck("4712"), second)
+    expect holdings("north") == "2000.0 1860.0 20.00"
+  })
+}
+
+test "a late repeat of a correction or a removal doesn't undo what came after it" {
+  with_computers(() => {
+    fill("north", ["20"])
+    wetter = figures("1000", "22", "mistyped")
+    receipt = keyed("c-1").post("/loads/1/corrections", wetter)
+    expect receipt.int_at("entry") == 2 and correct(1, "1000", "18").status() == 201
+    _ = add_bin("pile")
+    removal = keyed("r-1").delete("/bins/pile")
+    expect removal.status() == 204 and add_bin("pile").status() == 201
+
+    wait(day * 2, jumps: 10)
+    expect_repeat(keyed("c-1", 2).post("/loads/1/corrections", wetter), receipt)
+    expect_repeat(keyed("r-1", 2).delete("/bins/pile"), removal)
+    expect holdings("north") == "1000.0 958.0 18.00" and bin_names() == ["north", "pile"]
+  })
 }
