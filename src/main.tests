@@ -8,7 +8,7 @@ import server/scenarios {
   OpenStream, Reply, TestClient, anonymous, checkpoint, day, kill, move_clock, power_loss, start,
   wait,
 }
-import ./model { fixed, BinId, Elevator }
+import ./model { fixed, BinId, Elevator, Write }
 
 with scenarios
 
@@ -1192,6 +1192,11 @@ fn expect_true_history(plain: Elevator, bin: BinId) {
   expect unlisted.is_empty()
 }
 
+fn expect_same_bins(plain: Elevator) {
+  views = plain.bins().map(bin => plain.view(bin)).join(",")
+  expect anonymous().get("/bins").json_at("bins") == "[{views}]"
+}
+
 // Checks every ticket, the bins after each action, and at the end every load and every sheet.
 fn compare_with_model(actions: [Action]) {
   scenarios.run(main, settings: ["TIME_ZONE=America/Chicago"], () => {
@@ -1199,8 +1204,7 @@ fn compare_with_model(actions: [Action]) {
     for bin in BinId.all { expect add_bin(bin.name).status() == 201 }
     for action in actions {
       act_on_both(edit plain, action)
-      views = plain.bins().map(bin => plain.view(bin)).join(",")
-      expect anonymous().get("/bins").json_at("bins") == "[{views}]"
+      expect_same_bins(plain)
     }
 
     for entry in 1..=plain.entries() { expect load_outcome(entry) == plain.load(entry) }
@@ -1335,5 +1339,155 @@ test "a late repeat of a correction or a removal doesn't undo what came after it
     expect_repeat(keyed("c-1", 2).post("/loads/1/corrections", wetter), receipt)
     expect_repeat(keyed("r-1", 2).delete("/bins/pile"), removal)
     expect holdings("north") == "1000.0 958.0 18.00" and bin_names() == ["north", "pile"]
+  })
+}
+
+// If it's `respelled`, a write has other spacing, its fields in reverse, and its numbers, names and
+// reasons written another way.
+fn send(client: TestClient, write: Write, respelled: Bool) -> Reply {
+  (method, path, fields) = parts_of(write, respelled)
+  members = fields.map(((name, value)) => "\"{name}\":{value}")
+  body = if respelled { "\{ {members.reversed().join(" ,\n")} }" } else { "\{{members.join(",")}}" }
+  client.call(method, path, if fields.is_empty() { "" } else { body })
+}
+
+fn parts_of(write: Write, respelled: Bool) -> (Text, Text, List<(Text, Text)>) {
+  zero = if respelled { "0" } else { "" }
+  match write {
+    :deliver(bin, wet, moisture) => (
+      "POST",
+      "{bin_path(bin, respelled)}/deliveries",
+      [("wet_bushels", "{fixed(wet, 1)}{zero}"), ("moisture", "{fixed(moisture, 2)}{zero}")],
+    )
+    :withdraw(bin, wet) => (
+      "POST",
+      "{bin_path(bin, respelled)}/withdrawals",
+      [("wet_bushels", if respelled { "{wet}e-1" } else { fixed(wet, 1) })],
+    )
+    :correct(entry, wet, moisture, reason) => {
+      var fields: List<(Text, Text)> = [
+        ("wet_bushels", "{fixed(wet, 1)}{zero}"),
+        ("reason", quoted(reason, respelled)),
+      ]
+      if moisture is some(it) { fields.push(("moisture", "{fixed(it, 2)}{zero}")) }
+      ("POST", "/loads/{zero}{entry}/corrections", fields)
+    }
+    :void(entry, reason) =>
+      ("POST", "/loads/{zero}{entry}/void", [("reason", quoted(reason, respelled))])
+    :add_bin(bin) => ("POST", "/bins", [("name", quoted(bin.name, respelled))])
+    :remove_bin(bin) => ("DELETE", bin_path(bin, respelled), [])
+    :set_terms(standard, factor) => (
+      "PUT",
+      "/terms",
+      [("standard_moisture", fixed(standard, 2)), ("shrink_factor", "{fixed(factor, 4)}{zero}")],
+    )
+  }
+}
+
+fn bin_path(bin: BinId, respelled: Bool) -> Text {
+  "/bins/{bin.name.replace("o", if respelled { "%6f" } else { "o" })}"
+}
+
+fn quoted(text: Str, respelled: Bool) -> Text {
+  json.quote(text).replace("o", if respelled { `\u006f` } else { "o" })
+}
+
+// Each kind of write, and beside it those that differ in just one value.
+const writes: List<Write> = [
+  :deliver(:north, 1_000, 2_000),
+  :deliver(:north2, 1_000, 2_000),
+  :deliver(:north, 1_001, 2_000),
+  :deliver(:north, 1_000, 2_001),
+  :withdraw(:north, 1_000),
+  :withdraw(:north2, 1_000),
+  :withdraw(:north, 1_001),
+  :correct(1, 1_000, 2_000, "wrong"),
+  :correct(2, 1_000, 2_000, "wrong"),
+  :correct(1, 1_001, 2_000, "wrong"),
+  :correct(1, 1_000, 2_001, "wrong"),
+  :correct(1, 1_000, 2_000, "wrong "),
+  :correct(3, 1_000, none, "wrong"),
+  :void(1, "wrong"),
+  :void(2, "wrong"),
+  :void(1, "Wrong"),
+  :add_bin(:south),
+  :remove_bin(:south),
+  :set_terms(1_500, 14_000),
+  :set_terms(1_501, 14_000),
+  :set_terms(1_500, 14_001),
+]
+
+test "on every route, a key is for one write, and any other value makes another" {
+  write = writes[each(0..writes.size)]
+  with_computers(() => {
+    fill("north", ["16", "16"])
+    _ = withdraw("north", "1")
+    fill("north2", ["16"])
+    if write is :remove_bin(bin) { _ = add_bin(bin.name) }
+    first = send(keyed("4711"), write, false)
+    expect first.status() < 300
+
+    since = checkpoint()
+    shown = [anonymous().get("/ledgers/2027-03").body, anonymous().get("/terms").body]
+    for other in writes + [Write.add_bin(:north), Write.remove_bin(:north)] {
+      reply = send(keyed("4711", 2), other, true)
+      if other == write { expect_repeat(reply, first) } else { expect_reused(reply) }
+    }
+
+    expect [anonymous().get("/ledgers/2027-03").body, anonymous().get("/terms").body] == shown
+    expect not since.was_logged("terms set")
+  })
+}
+
+// What the model answers, for any write.
+fn answer_to(write: Write, reply: Reply) -> Text {
+  again = if reply.contains("x-already-done") { "again " } else { "" }
+  answer = match write {
+    :deliver(_, _, _) | :withdraw(_, _) => outcome(reply)
+    :correct(_, _, _, _) | :void(_, _) => correction_outcome(reply)
+    else => status_or_refusal(reply)
+  }
+
+  "{again}{answer}"
+}
+
+// Corrections and voids go to any entry, and the other writes are few enough to recur.
+fn draw_write(edit rng: random.Rng, plain: Elevator) -> Write {
+  entry = 1 + rng.below(plain.entries() + 1)
+  match rng.below(6) {
+    0 => :correct(entry, 500, if plain.is_withdrawal(entry) { none } else { 1_800 }, "wrong")
+    1 => :void(entry, "wrong")
+    2 => writes[rng.below(7)]
+    else => writes[rng.below(writes.size)]
+  }
+}
+
+test "keyed writes agree with a plain model, whoever sends them again, and whenever" (seed: u64) {
+  set_time_limit(120s)
+  with_computers(() => {
+    var rng = random.new(seed), plain = Elevator(), sent = List<(Text, Write)>()
+    for bin in BinId.all { _ = add_bin(bin.name) }
+    for step in 0..100 {
+      match rng.below(16) {
+        0 => act_on_both(edit plain, :power_cut)
+        1..=3 => set_clock(model.Time.all[rng.below(model.Time.all.size)].utc)
+        else => {}
+      }
+
+      fresh = (Text("{step}"), draw_write(edit rng, plain))
+      earlier = copy rng.choice(sent) else copy fresh
+      (key, write) = match rng.below(8) {
+        0..=2 => earlier
+        3 => (earlier.0, fresh.1)
+        else => fresh
+      }
+
+      reply = send(keyed(key, 1 + rng.below(3)), write, rng.below(2) == 0)
+      expect answer_to(write, reply) == plain.send(key, write)
+      expect_same_bins(plain)
+      sent.push((key, write))
+    }
+
+    for entry in 1..=plain.entries() + 1 { expect load_outcome(entry) == plain.load(entry) }
   })
 }

@@ -118,6 +118,19 @@ fn total(lines: [Line], bin: BinId, column: Int) -> Int {
 // An entry's row in a sheet, and the cells of the balance in it.
 data Row { bin: BinId, time: Time, cells: Text, balance: Text }
 
+// A request to any route that writes. A withdrawal's correction has no moisture.
+pub type Write =
+  | deliver(bin: BinId, wet: Int, moisture: Int)
+  | withdraw(bin: BinId, wet: Int)
+  | correct(entry: Int, wet: Int, moisture: Int?, reason: Text)
+  | void(entry: Int, reason: Text)
+  | add_bin(BinId)
+  | remove_bin(BinId)
+  | set_terms(standard: Int, factor: Int)
+
+// A write that was done under a key, and what it was answered.
+data Done { key: Text, write: Write, answer: Text }
+
 pub type Elevator {
   pub time: Time = :mid_march,
   pub standard: Int = 1500,
@@ -126,6 +139,7 @@ pub type Elevator {
   recorded: List<Line> = [],  // as first ticketed
   lines: List<Line> = [],     // as they stand, without those that are voided
   rows: List<Row> = [],
+  done: List<Done> = [],
 }
 
 pub fn Elevator.new() -> Elevator { Elevator {} }
@@ -206,6 +220,37 @@ pub fn Elevator.correct(edit self, entry: Int, right: (Int, Int)?, reason: Str) 
   new_moisture = if first.sign == 1 { right.map(figures => figures.1) } else { none }
   @add_row(bin, kind, "{percent_or(new_moisture, "")},,", changes, "{entry},{reason}")
   "201 {@rows.size} \"{kind}\" {entry} {changes.map(it => fixed(it, 1)).join(" ")} {@view(bin)}"
+}
+
+fn Elevator.carry_out(edit self, write: Write) -> Text {
+  match write {
+    :deliver(bin, wet, moisture) => @deliver(bin, wet, moisture)
+    :withdraw(bin, wet) => @withdraw(bin, wet)
+    :correct(entry, wet, moisture, reason) => {
+      is_load = @recorded.any(line => line.entry == entry)
+      if is_load and @is_withdrawal(entry) != (moisture is none) { return "400 bad_request" }
+      @correct(entry, (wet, moisture else 0), reason)
+    }
+    :void(entry, reason) => @correct(entry, none, reason)
+    :add_bin(bin) => @add(bin)
+    :remove_bin(bin) => @remove(bin)
+    :set_terms(standard, factor) => {
+      @standard = standard
+      @factor = factor
+      "200"
+    }
+  }
+}
+
+// Neither the time nor the sender has any say. A repeat's answer has "again" before it.
+pub fn Elevator.send(edit self, key: Str, write: Write) -> Text {
+  if @done.first_where(done => done.key == key) is some(first) {
+    return if first.write == write { "again {first.answer}" } else { "409 key_reused" }
+  }
+
+  answer = @carry_out(write)
+  if answer.starts_with("2") { @done.push(Done { key, write, answer }) }
+  answer
 }
 
 // A load's kind and bin, and its figures as recorded and as they are now.
