@@ -21,6 +21,7 @@ Rules 1 to 6 and 8 speak of a bin's loads as they stand: each with its latest co
 13. No correction makes a bin give out grain that it didn't hold at the time.
 14. A bin with grain in it is never removed. By rules 7 and 10, nor is one that has any entry.
 15. Removing a bin changes no other bin's figures or rows.
+16. At most one write is ever done under a key, from whatever address and however late.
 
 ## Other rules
 - There's no sign-in, and the server runs on a private network. Anyone who can reach it can record loads and change the terms.
@@ -40,4 +41,6 @@ Rules 1 to 6 and 8 speak of a bin's loads as they stand: each with its latest co
 - The ledger of a month that isn't over closes on what the bin holds so far. Every bin is in every month's ledger, even a month from before it was added. A removed bin is in none, even a month from before it was removed.
 - Months are cut by the `TIME_ZONE` that's set when a sheet is downloaded, so changing it changes past months too.
 - In a sheet, a bin's name or a reason has a `'` before it if a spreadsheet would take it for a number or a formula, as with `007`, `1-2` or `-A1`. Any other name is written as it is, even one like `Dec27`. A reason also gets a `'` before a formula's sign that follows a comma, a semicolon, a tab or a line break.
-- An idempotency key stands for one request from one address, so loads in, loads out, corrections and removals can't share ticket numbers. Another request under a used key gets 409 `key_reused`, and a retry from another address gets 409 `unsure`. Neither is recorded.
+- A key is compared exactly, so `a` isn't `A` and `07` isn't `7`. One that's empty, isn't UTF-8 or is sent twice gets 400 `odd_key`.
+- What a route ignores doesn't make a request different: a query string, or a removal's body. Nor does how a path or a text is escaped. Spaces inside a reason do.
+- A key is looked at once the path and the body have been read, and before the bin or the load is looked up. So under a used key, a body that makes no sense gets 400, and a load for an unknown bin gets `key_reused`.

@@ -47,16 +47,25 @@ Rounding or new terms can call for an adjustment too, and it goes the other way 
 | `GET /terms`, `PUT /terms` | The `standard_moisture`, and the `shrink_factor` in percent for each point above it |
 | `GET /healthz` | Whether the server is up |
 
-Bushels have one decimal place, moisture two and the factor four, and finer numbers are refused. Results are rounded to the nearest, with a half going up. Send a load or a correction with an `Idempotency-Key` header, such as its scale ticket's number, and a retry within a day won't record it twice.
+Bushels have one decimal place, moisture two and the factor four, and finer numbers are refused. Results are rounded to the nearest, with a half going up.
 
 A load is refused with 409 `not_enough_grain` (more than the bin's wet bushels) or `bin_full` (past 100 million bushels), or with 422 `too_wet` if it would shrink by more than its size. A correction or a void is refused in the same way if its load or a later one would have been, and the message names the earliest. It gets 409 `no_change` if the load already stands as asked.
 
-A bin's removal is refused with 409 `not_empty` if it has any wet bushels, or else with 409 `has_entries` if it has ever had a load, even a voided one. Its loads would otherwise drop out of the ledgers. A removal isn't an entry, and takes an `Idempotency-Key` as a load does.
+A bin's removal is refused with 409 `not_empty` if it has any wet bushels, or else with 409 `has_entries` if it has ever had a load, even a voided one. Its loads would otherwise drop out of the ledgers. A removal isn't an entry.
+
+## Sending a ticket again
+Send a load, or any other write, with an `Idempotency-Key` header, such as its scale ticket's number. At most one write is ever done under a key. A key belongs to the whole elevator, on every route, and stays used for good. So where ticket numbers can recur, put the year or the scale in the key, as in `2027-east-4711`.
+
+- A *repeat* has the same method, path and values, whatever its spacing, the order of its fields or how its numbers are written. From any computer, it gets the first answer, with the header `x-already-done`.
+- Any other valid request under that key gets 409 `key_reused`.
+
+Neither changes anything. A request that's refused uses up no key.
 
 ## Limits
 - One pair of terms serves every bin. A load keeps the terms that it was recorded under, so a correction can't mend terms that were mistyped.
 - A correction goes through all of its bin's loads, and other writes wait for it. That took about 15 ms for a bin of 20,000 loads, and 0.7 s for a million.
 - This build reads the data of earlier builds. Those that had no corrections can't read what it writes, and those that had no removals can't once a bin has been removed. Back up `DATA` before its first run.
+- Keys that an earlier build took, when they lasted a day, are forgotten. So let every retry finish before you upgrade, or its load will be booked twice.
 - Keep the server's clock right. A load that's dated by a wrong clock goes in the month of the loads around it. So a rightly dated load can land in another month, if as many beside it have wrong dates, and a month that's over can change.
 - A spreadsheet may show a bin's name as a date if it looks like one, such as `Dec27` or `MAR1`. Choose another name, or import that column as text.
 

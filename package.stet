@@ -6,5 +6,7 @@ limits src/main.stet
   may read $BACKUP_SENT
   // `including` lets an operator link a subfolder to another disk, which they name in MORE_DATA.
   may edit ($DATA or data) including $MORE_DATA
+  // A route that wrote in any other way would ignore idempotency keys.
+  only src/writes may use saved_state.Database.write, saved_state.Database.change
   // A change that skipped the proof could break the rules in src/state.stet.
   nobody may use saved_state.Tx.skip_proof

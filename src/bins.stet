@@ -1,12 +1,13 @@
 // The routes that add and remove bins, and show what they hold.
 import error
 import json { Json }
-import server/http { Anyone, Created, NoLimit, Reply, Request, Response }
-import server/rules
+import server/http { Anyone, NoLimit, Request, Response }
 import server/verbs { Verbs }
 import ./shrink { Amount, Moisture }
 import ./state { database, Bin, BinName, State }
 import ./stock { Stock }
+import ./used_key { Answer }
+import ./writes
 
 // The manager's screen shows every bin at once, so there can't be an unlimited number.
 const max_bins = 1_000
@@ -56,7 +57,7 @@ fn show(_: Anyone, request: Request, name: Str) -> BinView {
 data NewBin is Json { name: BinName }
 
 fn add(_: Anyone<NoLimit>, request: Request, new: NewBin) -> Response {
-  database.write(request, rules.no_caller(), (state, _) => {
+  writes.once(request, :add_bin(new.name), (state, _) => {
     bin = Bin { stock: Stock.empty() }
     if state.bins.has(new.name) or state.bins.has_conflict(new.name, bin) {
       fail error.conflict("There's already a bin with that name.", code: "name_taken")
@@ -67,14 +68,14 @@ fn add(_: Anyone<NoLimit>, request: Request, new: NewBin) -> Response {
     }
 
     state.bins.insert(new.name, bin)
-    Created(view(new.name, bin)).respond()
+    Answer.of(201, view(new.name, bin))
   })
 }
 
 fn remove(_: Anyone<NoLimit>, request: Request, name: Str) -> Response {
-  database.write(request, rules.no_caller(), (state, _) => {
+  writes.once(request, :remove_bin(name), (state, _) => {
     remove_unused(edit state, name)
-    http.empty(204)
+    Answer { status: 204 }
   })
 }
 

@@ -2,8 +2,7 @@
 import error
 import json { Json }
 import system
-import server/http { Anyone, Created, NoLimit, Reply, Request, Response }
-import server/rules
+import server/http { Anyone, NoLimit, Request, Response }
 import server/verbs { Verbs }
 import ./bins { BinView }
 import ./entry { Correction, Booking, CorrectionKind, Entry, Kind, Reason }
@@ -13,6 +12,8 @@ import ./replay { bin_given, Refused, Standing }
 import ./shrink { Amount, Bushels, Load, Moisture }
 import ./state { database, Bin, State }
 import ./stock { Movement, Weighing }
+import ./used_key { Answer }
+import ./writes
 
 pub fn add_routes(edit router: http.Router<()>) {
   // These go through a bin's whole history, and a load must never become too old to correct.
@@ -77,16 +78,16 @@ fn correct(_: Anyone<NoLimit>, request: Request, entry: Int, right: RightFigures
     none => :withdrawal(right.wet_bushels)
   }
 
-  database.write(request, rules.no_caller(), (state, tx) => {
-    Created(book_correction(edit state, entry, weighing, right.reason, tx.now)).respond()
+  writes.once(request, :correct(entry, weighing, right.reason), (state, tx) => {
+    Answer.of(201, book_correction(edit state, entry, weighing, right.reason, tx.now))
   })
 }
 
 data Voiding is Json { reason: Reason }
 
 fn void(_: Anyone<NoLimit>, request: Request, entry: Int, voiding: Voiding) -> Response {
-  database.write(request, rules.no_caller(), (state, tx) => {
-    Created(book_correction(edit state, entry, none, voiding.reason, tx.now)).respond()
+  writes.once(request, :void(entry, voiding.reason), (state, tx) => {
+    Answer.of(201, book_correction(edit state, entry, none, voiding.reason, tx.now))
   })
 }
 

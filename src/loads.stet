@@ -1,14 +1,15 @@
 // The routes that record loads going into and out of a bin.
 import error
 import json { Json }
-import server/http { Anyone, Created, NoLimit, Reply, Request, Response }
-import server/rules
+import server/http { Anyone, NoLimit, Request, Response }
 import server/verbs { Verbs }
 import ./bins { BinView }
 import ./entry { Booking, Kind }
 import ./shrink { Amount, Bushels, Load, Moisture }
-import ./state { database, Bin, State }
+import ./state { Bin, State }
 import ./stock { Movement, Refusal }
+import ./used_key { Answer, Write }
+import ./writes
 
 pub fn add_routes(edit router: http.Router<()>) {
   router.write("POST /bins/:name/deliveries", deliver)
@@ -18,8 +19,9 @@ pub fn add_routes(edit router: http.Router<()>) {
 data Delivery is Json { wet_bushels: Load, moisture: Moisture }
 
 fn deliver(_: Anyone<NoLimit>, request: Request, name: Str, delivery: Delivery) -> Response {
-  database.write(request, rules.no_caller(), (state, tx) => {
-    Created(book_delivery(edit state, name, delivery, tx.now)).respond()
+  write = Write.load(name, :delivery(delivery.wet_bushels, delivery.moisture))
+  writes.once(request, write, (state, tx) => {
+    Answer.of(201, book_delivery(edit state, name, delivery, tx.now))
   })
 }
 
@@ -54,8 +56,8 @@ fn book_delivery(edit state: State, name: Str, delivery: Delivery, at: Moment) -
 data Withdrawal is Json { wet_bushels: Load }
 
 fn withdraw(_: Anyone<NoLimit>, request: Request, name: Str, withdrawal: Withdrawal) -> Response {
-  database.write(request, rules.no_caller(), (state, tx) => {
-    Created(book_withdrawal(edit state, name, withdrawal.wet_bushels, tx.now)).respond()
+  writes.once(request, :load(name, :withdrawal(withdrawal.wet_bushels)), (state, tx) => {
+    Answer.of(201, book_withdrawal(edit state, name, withdrawal.wet_bushels, tx.now))
   })
 }
 

@@ -38,9 +38,12 @@ fn main() {
     settings.parsed("TIME_ZONE", name => tzdata.load(name), "a time zone, such as America/Chicago")
   http_config = http.Config { max_body: 65_536 }
 
+  // The library's idempotency keys are for one address and one day, so writes.stet keeps its own.
+  store_options = saved_state.Options { idempotency_key_ttl: 0s }
+
   // Check the settings first, since opening the data may upgrade it, and that can't be undone.
   http_config.validate(host)
-  with saved_state.Store = database.open(),
+  with saved_state.Store = database.open(store_options),
       settings.Given = settings.give(named_zone else Zone.new_utc()) {
     cores.each(config.core_count(port), _ => {
       http.serve(

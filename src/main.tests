@@ -1342,6 +1342,49 @@ test "a late repeat of a correction or a removal doesn't undo what came after it
   })
 }
 
+// A TestClient can't send an empty header, the same one twice, or a `host` of its own.
+fn send_raw(route: Str, headers: Str, body: Str = "") -> Reply {
+  framing = "content-type: application/json\r\ncontent-length: {body.size}"
+  replies = scenarios.write("raw", "{route} HTTP/1.1\r\n{headers}\r\n{framing}\r\n\r\n{body}", 2s)
+  scenarios.close("raw")
+  replies[0]
+}
+
+test "a key can be any text of any length, but can't be empty or sent twice" {
+  with_computers(() => {
+    _ = add_bin("north")
+    long = "7".repeat(30_000)
+    for at, key in [Text("a"), Text("A"), Text("é 1/2"), "{long}1", "{long}2"] {
+      ticket = send_truck(key)
+      expect ticket.int_at("entry") == at + 1
+      expect_repeat(send_truck(key), ticket)
+    }
+
+    for keys in ["idempotency-key:", "idempotency-key: b\r\nidempotency-key: c"] {
+      reply = send_raw("POST /bins/north/deliveries", "host: localhost\r\n{keys}", the_truck)
+      expect refusal(reply) == "400 odd_key"
+    }
+
+    expect refusal(send_truck("a", body: `{"wet_bushels":1000}`)) == "400 bad_request"
+    expect holdings("north") == "5000.0 4650.0 20.00"
+  })
+}
+
+// The data folder as the last build that used the library's keys wrote it. North was added, and got
+// the truck under 4711.
+const saved_v3: [(Str, [u8])] = embed "../test/saved_v3/"
+
+test "data that has an earlier build's keys opens, and keys are kept from then on" {
+  with_saved(saved_v3, () => {
+    expect holdings("north") == "1000.0 930.0 20.00"
+    ticket = send_truck("4712")
+    kill()
+    start([])
+    expect_repeat(send_truck("4712"), ticket)
+    expect holdings("north") == "2000.0 1860.0 20.00"
+  })
+}
+
 // If it's `respelled`, a write has other spacing, its fields in reverse, and its numbers, names and
 // reasons written another way.
 fn send(client: TestClient, write: Write, respelled: Bool) -> Reply {

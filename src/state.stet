@@ -6,6 +6,7 @@ import ./entry { Booking, Correction, Entry, Event }
 import ./history { Reworked }
 import ./shrink { usual_terms, Load, Terms }
 import ./stock { Movement, Stock }
+import ./used_key { UsedKey }
 
 const name_characters = ascii_set_where(c => c is 'a'..='z' | 'A'..='Z' | '0'..='9' | '-' | '_')
 
@@ -22,6 +23,7 @@ pub type State {
   pub entries: store.Table<Int, Entry, store.InMemory, EntryIndexes> = store.Table(),
   pub terms: Terms = usual_terms,
   pub bins_removed: Int = 0,
+  pub keys: store.Table<Text, UsedKey> = store.Table(),  // by idempotency key
 }
 
 pub State is store.Tables
@@ -74,7 +76,7 @@ EntryIndexes is store.Indexes<Int, Entry> {
 
 pub State is saved_state.Stored {
   fn rules(before: State, after: State, edit tx: Tx) {
-    State { bins, entries, terms: _, bins_removed: _ } = after
+    State { bins, entries, terms: _, bins_removed: _, keys } = after
 
     grain_stays = bins.all_changes(before.bins, (_, old_bin, new_bin) => {
       new_bin is not none or old_bin?.stock.wet == some(0)
@@ -226,6 +228,12 @@ pub State is saved_state.Stored {
     dated_now = entries.all_new_values(before.entries, entry => entry.at, at => at == tx.now)
     kept_dated_now = tx.keeps_rule("an entry is dated when it's recorded", dated_now)
     proved require kept_dated_now
+
+    keys_stay = keys.all_old_rows(before.keys, _ => false)
+    kept_keys_stay = tx.keeps_rule("a used key is never edited or removed", keys_stay)
+
+    // **Used for good.** Nothing frees a key for a second write, or changes its first answer.
+    proved require kept_keys_stay
   }
 }
 

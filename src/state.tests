@@ -3,6 +3,7 @@
 import ./entry { Change, Kind }
 import ./shrink { Moisture, ShrinkFactor }
 import ./stock { Weighing }
+import ./used_key { Answer }
 
 const no_time = Moment.epoch()
 
@@ -80,6 +81,17 @@ test "an entry is never edited or removed" {
   expect broken_by(state => {
     _ = state.entries.update(1, entry => { entry.at += 1h })
   }).contains("never edited")
+}
+
+test "a used key is never edited or removed" {
+  used = UsedKey { write: :remove_bin("pile"), answer: Answer { status: 204 } }
+  var before = filled()
+  before.keys.insert("4711", used)
+  expect broken_from(before, state => state.keys.insert("4712", used)) == ""
+  expect broken_from(before, state => state.keys.remove("4711")).contains("a used key")
+  expect broken_from(before, state => {
+    state.keys.put("4711", UsedKey { ..used, write: :remove_bin("south") })
+  }).contains("a used key")
 }
 
 test "a bin's bushels are the sum of its entries" {

@@ -1,9 +1,10 @@
 // The routes for the elevator's standard moisture and shrink factor.
 import server/http { Anyone, NoLimit, Request, Response }
-import server/rules
 import server/verbs { Verbs }
 import ./shrink { Terms }
 import ./state { database }
+import ./used_key { Answer }
+import ./writes
 
 pub fn add_routes(edit router: http.Router<()>) {
   router.read("GET /terms", show)
@@ -15,11 +16,11 @@ pub fn add_routes(edit router: http.Router<()>) {
 fn show(_: Anyone) -> Terms { database.state().terms }
 
 fn change(_: Anyone<NoLimit>, request: Request, terms: Terms) -> Response {
-  database.write(request, rules.no_caller(), (state, tx) => {
+  writes.once(request, :set_terms(terms), (state, tx) => {
     state.terms = terms
     tx.log_after_commit(
       "terms set to {terms.shrink_factor}% a point above {terms.standard_moisture}%"
     )
-    http.json_of(200, terms)
+    Answer.of(200, terms)
   })
 }

@@ -1,0 +1,68 @@
+// Every route writes through here, so that at most one write is ever done under a key.
+import error
+import server/http { Request, Response }
+import server/rules
+import server/saved_state { Edit, Tx }
+import ./state { database, State }
+import ./used_key { Answer, UsedKey, Write }
+
+// Makes the `change` that carries out this `write`, unless the request's key has been used.
+pub inline fn once(request: Request, write: Write, change: Edit<State, Answer>) -> Response {
+  key = key_of(request)
+  database.write(request, rules.no_caller(), (state, tx) => {
+    respond(request, decide(edit state, edit tx, key, write, change))
+  })
+}
+
+// A key can be longer than a table allows, so a long one is hashed.
+fn key_of(request: Request) -> Text? {
+  sent = request.header("idempotency-key") catch error.Error { status: 400, .. } { fail odd_key() }
+  key = try sent
+  if key.is_empty() { fail odd_key() }
+  rules.bounded_key(key)
+}
+
+fn odd_key() -> error.Error {
+  failure = error.bad_request("must be sent once, and can't be empty", code: "odd_key")
+  error.with_field(failure, "idempotency-key")
+}
+
+type Outcome = done(Answer) | repeated(Answer) | key_reused
+
+inline fn decide(
+  edit state: State,
+  edit tx: Tx,
+  key: Text?,
+  write: Write,
+  change: Edit<State, Answer>,
+) -> Outcome {
+  id = key else return :done(change(edit state, edit tx))
+  if state.keys.get(id) is some(used) {
+    return if used.write == write { :repeated(used.answer) } else { :key_reused }
+  }
+
+  answer = change(edit state, edit tx)
+  state.keys.insert(id, UsedKey { write, answer })
+  :done(answer)
+}
+
+fn respond(request: Request, outcome: Outcome) -> Response {
+  match outcome {
+    :done(answer) => response_for(answer)
+    :repeated(answer) => response_for(answer).as_repeat()
+    :key_reused => {
+      reused =
+        error.conflict("this key was already used for a different request", code: "key_reused")
+      http.coded_errors(request, reused)
+        .header("x-key-conflict", "key_reused")
+        .header("cache-control", "no-store")
+    }
+  }
+}
+
+fn response_for(answer: Answer) -> Response {
+  match answer.body {
+    some(body) => http.json(answer.status, body)
+    none => http.empty(answer.status)
+  }
+}

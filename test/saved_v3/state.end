@@ -1,0 +1,2 @@
+
+3603243992 3065 6 2 1979
