@@ -1342,6 +1342,46 @@ test "a late repeat of a correction or a removal doesn't undo what came after it
   })
 }
 
+fn set_factor(factor: Str) {
+  terms = "\{\"standard_moisture\":15,\"shrink_factor\":{factor}}"
+  expect anonymous().put("/terms", terms).status() == 200
+}
+
+fn expect_voided(reply: Reply, load: Int) {
+  expect_refusal(reply, "409 voided", load)
+  expect reply.text_at("message").contains("new key") and not reply.contains("x-already-done")
+}
+
+test "a voided load that's sent again under its key is refused, and is booked under a new one" {
+  with_computers(() => {
+    _ = add_bin("north")
+    set_factor("14")
+    ticket = send_truck("4711")
+    expect ticket.int_at("entry") == 1 and ticket.json_at("dry_bushels") == "300.0"
+    set_factor("1.4")
+    _ = void(1)
+    expect_voided(send_truck("4711"), 1)
+    expect holdings("north") == "0.0 0.0 null"
+    expect send_truck("4711-b").int_at("entry") == 3
+    expect holdings("north") == "1000.0 930.0 20.00"
+  })
+}
+
+test "a voided withdrawal's repeat is refused, until a correction brings the load back" {
+  with_computers(() => {
+    fill("north", ["20"])
+    (path, body) = ("/bins/north/withdrawals", `{"wet_bushels":100}`)
+    ticket = keyed("out-1").post(path, body)
+    expect ticket.int_at("entry") == 2 and ticket.json_at("dry_bushels") == "93.0"
+    _ = void(2)
+    expect_voided(keyed("out-1").post(path, body), 2)
+    expect holdings("north") == "1000.0 930.0 20.00"
+    _ = correct(2, "200")
+    expect_repeat(keyed("out-1").post(path, body), ticket)
+    expect holdings("north") == "800.0 744.0 20.00"
+  })
+}
+
 // A TestClient can't send an empty header, the same one twice, or a `host` of its own.
 fn send_raw(route: Str, headers: Str, body: Str = "") -> Reply {
   framing = "content-type: application/json\r\ncontent-length: {body.size}"
