@@ -1105,6 +1105,11 @@ fn correction_outcome(reply: Reply) -> Text {
     return "201 {receipt_fields.map(field => reply.json_at(field)).join(" ")}"
   }
 
+  refusal_and_load(reply)
+}
+
+// A refusal, and then the number of any load that its message names.
+fn refusal_and_load(reply: Reply) -> Text {
   named = reply.text_at("message").words().filter(word => word.to_int() is not none)
   refusal(reply) + named.map(number => " {number}").join("")
 }
@@ -1390,6 +1395,27 @@ fn send_raw(route: Str, headers: Str, body: Str = "") -> Reply {
   replies[0]
 }
 
+test "a repeat that comes together with its load's void is answered as the load then stood" {
+  with_computers(() => {
+    _ = add_bin("north")
+    ticket = send_truck("4711")
+    (early, late) = simulate(
+      only: [],
+      () => tasks.all(
+        () => send_truck("4711", 2),
+        () => {
+          _ = void(1)
+          send_truck("4711", 3)
+        },
+      ),
+    )
+
+    if early.status() == 201 { expect_repeat(early, ticket) } else { expect_voided(early, 1) }
+    expect_voided(late, 1)
+    expect holdings("north") == "0.0 0.0 null"
+  })
+}
+
 test "a key can be any text of any length, but can't be empty or sent twice" {
   with_computers(() => {
     _ = add_bin("north")
@@ -1526,7 +1552,8 @@ test "on every route, a key is for one write, and any other value makes another"
 fn answer_to(write: Write, reply: Reply) -> Text {
   again = if reply.contains("x-already-done") { "again " } else { "" }
   answer = match write {
-    :deliver(_, _, _) | :withdraw(_, _) => outcome(reply)
+    :deliver(_, _, _) | :withdraw(_, _) if reply.status() == 201 => outcome(reply)
+    :deliver(_, _, _) | :withdraw(_, _) => refusal_and_load(reply)
     :correct(_, _, _, _) | :void(_, _) => correction_outcome(reply)
     else => status_or_refusal(reply)
   }
@@ -1566,6 +1593,10 @@ test "keyed writes agree with a plain model, whoever sends them again, and whene
       }
 
       reply = send(keyed(key, 1 + rng.below(3)), write, rng.below(2) == 0)
+      if write is :deliver(_, _, _) | :withdraw(_, _) and reply.status() == 201 {
+        expect load_as("now", reply.int_at("entry")) != "null"  // No truck goes missing.
+      }
+
       expect answer_to(write, reply) == plain.send(key, write)
       expect_same_bins(plain)
       sent.push((key, write))

@@ -128,8 +128,8 @@ pub type Write =
   | remove_bin(BinId)
   | set_terms(standard: Int, factor: Int)
 
-// A write that was done under a key, and what it was answered.
-data Done { key: Text, write: Write, answer: Text }
+// A write that was done under a key, what it was answered, and the last entry as of then.
+data Done { key: Text, write: Write, answer: Text, entry: Int }
 
 pub type Elevator {
   pub time: Time = :mid_march,
@@ -245,11 +245,14 @@ fn Elevator.carry_out(edit self, write: Write) -> Text {
 // Neither the time nor the sender has any say. A repeat's answer has "again" before it.
 pub fn Elevator.send(edit self, key: Str, write: Write) -> Text {
   if @done.first_where(done => done.key == key) is some(first) {
-    return if first.write == write { "again {first.answer}" } else { "409 key_reused" }
+    if first.write != write { return "409 key_reused" }
+    is_load = write is :deliver(_, _, _) | :withdraw(_, _)
+    stands = @lines.any(line => line.entry == first.entry)
+    return if is_load and not stands { "409 voided {first.entry}" } else { "again {first.answer}" }
   }
 
   answer = @carry_out(write)
-  if answer.starts_with("2") { @done.push(Done { key, write, answer }) }
+  if answer.starts_with("2") { @done.push(Done { key, write, answer, entry: @rows.size }) }
   answer
 }
 
