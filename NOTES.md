@@ -22,6 +22,7 @@ Rules 1 to 6 and 8 speak of a bin's loads as they stand: each with its latest co
 14. A bin with grain in it is never removed. By rules 7 and 10, nor is one that has any entry.
 15. Removing a bin changes no other bin's figures or rows.
 16. At most one write is ever done under a key, from whatever address and however late.
+17. A load that's answered with 201 is on the books at that moment, as sent or as since corrected.
 
 ## Other rules
 - There's no sign-in, and the server runs on a private network. Anyone who can reach it can record loads and change the terms.
@@ -43,4 +44,5 @@ Rules 1 to 6 and 8 speak of a bin's loads as they stand: each with its latest co
 - In a sheet, a bin's name or a reason has a `'` before it if a spreadsheet would take it for a number or a formula, as with `007`, `1-2` or `-A1`. Any other name is written as it is, even one like `Dec27`. A reason also gets a `'` before a formula's sign that follows a comma, a semicolon, a tab or a line break.
 - A key is compared exactly, so `a` isn't `A` and `07` isn't `7`. One that's empty, isn't UTF-8 or is sent twice gets 400 `odd_key`.
 - What a route ignores doesn't make a request different: a query string, or a removal's body. Nor does how a path or a text is escaped. Spaces inside a reason do.
+- Only a load's repeat can get `voided`. A repeat of a correction or a void gets its first answer, whatever has become of the load.
 - A key is looked at once the path and the body have been read, and before the bin or the load is looked up. So under a used key, a body that makes no sense gets 400, and a load for an unknown bin gets `key_reused`.

@@ -26,7 +26,7 @@ Suppose the second truck, which is entry 2, was really at 22%:
     curl 127.0.0.1:8080/loads/2/corrections --json '{"wet_bushels": 1000, "moisture": 22, "reason": "meter read 22"}'
     curl 127.0.0.1:8080/loads/3
 
-The bin becomes what it would have been all along: 17.50%, and 3,377.5 dry. The correction is entry 4, and books the whole difference of -24.5 dry bushels. The delivery loses 28.0 more, and the withdrawal is charged 3.5 less, so it's `recorded` at 486.0 and is `now` 482.5. Earlier rows in the sheets keep their figures. For a load in the wrong bin, void it and record it again.
+The bin becomes what it would have been all along: 17.50%, and 3,377.5 dry. The correction is entry 4, and books the whole difference of -24.5 dry bushels. The delivery loses 28.0 more, and the withdrawal is charged 3.5 less, so it's `recorded` at 486.0 and is `now` 482.5. Earlier rows in the sheets keep their figures. For a load in the wrong bin, void it and record it again under a new key.
 
 Grain that's drier than standard earns no extra bushels coming in, but it does lower the blend, so a blended bin can run out of dry bushels before it runs out of grain, and its last trucks then carry an `adjustment` that stops the bin at 0.0 dry. A truck's own dry weight is its wet bushels minus its shrink, while its `dry_bushels` are what the bin was charged, which may be 0.0.
 
@@ -57,9 +57,10 @@ A bin's removal is refused with 409 `not_empty` if it has any wet bushels, or el
 Send a load, or any other write, with an `Idempotency-Key` header, such as its scale ticket's number. At most one write is ever done under a key. A key belongs to the whole elevator, on every route, and stays used for good. So where ticket numbers can recur, put the year or the scale in the key, as in `2027-east-4711`.
 
 - A *repeat* has the same method, path and values, whatever its spacing, the order of its fields or how its numbers are written. From any computer, it gets the first answer, with the header `x-already-done`.
+- A repeat of a load that stands voided gets 409 `voided` instead. To record the load again, use a new key, such as `4711-b`. If a correction brings the load back, a repeat gets the first answer again, with the figures as they were then.
 - Any other valid request under that key gets 409 `key_reused`.
 
-Neither changes anything. A request that's refused uses up no key.
+None of these changes anything. A request that's refused uses up no key.
 
 ## Limits
 - One pair of terms serves every bin. A load keeps the terms that it was recorded under, so a correction can't mend terms that were mistyped.

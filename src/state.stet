@@ -36,6 +36,13 @@ pub fn State.revision(self) -> Int {
 
 pub fn State.has_entries_in(self, name: Str) -> Bool { @entries.count_by(it => it.bin, name) > 0 }
 
+// Whether the latest correction of the entry with this number is a void.
+pub fn State.is_voided(self, number: Int) -> Bool {
+  corrections = @entries.all_with_key(it => it.corrects, number).to_list()
+  (_, latest) = corrections.last() else return false
+  latest.event is :correction(correction) and correction.weighing is none
+}
+
 // Saves the next entry along with the bin as it left it, and returns the entry's number.
 pub fn State.record(edit self, name: Str, bin: Bin, take event: Event, at: Moment) -> Int {
   number = @entries.size() + 1
@@ -65,12 +72,17 @@ BinIndexes is store.Indexes<Text, Bin> {
   fn add_keys(edit self, name: Text, _bin: Bin) { @lower_name.add_unique(name.lower_ascii()) }
 }
 
-pub data EntryIndexes { pub time: store.Index<Moment>, pub bin: store.Index<Text> }
+pub data EntryIndexes {
+  pub time: store.Index<Moment>,
+  pub bin: store.Index<Text>,
+  pub corrects: store.Index<Int>,
+}
 
 EntryIndexes is store.Indexes<Int, Entry> {
   fn add_keys(edit self, _number: Int, entry: Entry) {
     @time.add(entry.at)
     @bin.add(entry.bin)
+    if entry.event is :correction(correction) { @corrects.add(correction.corrects) }
   }
 }
 

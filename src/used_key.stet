@@ -4,7 +4,8 @@ import ./entry { Reason }
 import ./shrink { Terms }
 import ./stock { Weighing }
 
-pub data UsedKey { write: Write, answer: Answer }
+// `entry` is the one that the write recorded, if it recorded any.
+pub data UsedKey { write: Write, answer: Answer, entry: Int? = none }
 
 // A request's route and all of its values, without how they were written or who sent them.
 pub type Write =

@@ -27,7 +27,7 @@ fn odd_key() -> error.Error {
   error.with_field(failure, "idempotency-key")
 }
 
-type Outcome = done(Answer) | repeated(Answer) | key_reused
+type Outcome = done(Answer) | repeated(Answer) | key_reused | voided(load: Int)
 
 inline fn decide(
   edit state: State,
@@ -38,11 +38,15 @@ inline fn decide(
 ) -> Outcome {
   id = key else return :done(change(edit state, edit tx))
   if state.keys.get(id) is some(used) {
-    return if used.write == write { :repeated(used.answer) } else { :key_reused }
+    if used.write != write { return :key_reused }
+    if used.entry is some(number) and state.is_voided(number) { return :voided(number) }
+    return :repeated(used.answer)
   }
 
+  next = state.entries.size() + 1
   answer = change(edit state, edit tx)
-  state.keys.insert(id, UsedKey { write, answer })
+  entry: Int? = if state.entries.has(next) { next } else { none }
+  state.keys.insert(id, UsedKey { write, answer, entry })
   :done(answer)
 }
 
@@ -57,6 +61,10 @@ fn respond(request: Request, outcome: Outcome) -> Response {
         .header("x-key-conflict", "key_reused")
         .header("cache-control", "no-store")
     }
+    :voided(load) => fail error.conflict(
+      "Load {load} was recorded under this key, and is voided. To record it again, use a new key.",
+      code: "voided",
+    )
   }
 }
 
