@@ -1605,3 +1605,31 @@ test "keyed writes agree with a plain model, whoever sends them again, and whene
     for entry in 1..=plain.entries() + 1 { expect load_outcome(entry) == plain.load(entry) }
   })
 }
+
+fn get_bins_at(host: Str) -> Reply { send_raw("GET /bins", "host: {host}") }
+
+// What a page sends once it has pointed its own name at the server.
+fn rebound_headers(host: Str) -> Text {
+  "host: {host}\r\norigin: http://{host}\r\nsec-fetch-site: same-origin"
+}
+
+test "without HOSTS, another site's name reads no bins and books no truck" {
+  with_server(() => {
+    _ = add_bin("north")
+    expect get_bins_at("evil.example").status() == 421
+    expect send_raw("POST /bins/north/deliveries", rebound_headers("evil.example"), the_truck)
+        .status()
+      == 421
+    expect holdings("north") == "0.0 0.0 null"
+    for host in ["192.168.1.5:8080", "scalehouse:8080", "localhost"] {
+      expect get_bins_at(host).status() == 200
+    }
+  })
+}
+
+test "HOSTS adds its own names, and no others" {
+  scenarios.run(main, settings: ["HOSTS=scale.example"], () => {
+    expect get_bins_at("scale.example").status() == 200
+    expect get_bins_at("evil.example").status() == 421
+  })
+}
