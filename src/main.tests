@@ -1608,8 +1608,8 @@ test "keyed writes agree with a plain model, whoever sends them again, and whene
 
 fn get_bins_at(host: Str) -> Reply { send_raw("GET /bins", "host: {host}") }
 
-// What a page sends once it has pointed its own name at the server.
-fn rebound_headers(host: Str) -> Text {
+// What a browser sends for a page that takes the server for its own site.
+fn from_page_at(host: Str) -> Text {
   "host: {host}\r\norigin: http://{host}\r\nsec-fetch-site: same-origin"
 }
 
@@ -1617,8 +1617,7 @@ test "without HOSTS, another site's name reads no bins and books no truck" {
   with_server(() => {
     _ = add_bin("north")
     expect get_bins_at("evil.example").status() == 421
-    expect send_raw("POST /bins/north/deliveries", rebound_headers("evil.example"), the_truck)
-        .status()
+    expect send_raw("POST /bins/north/deliveries", from_page_at("evil.example"), the_truck).status()
       == 421
     expect holdings("north") == "0.0 0.0 null"
     for host in ["192.168.1.5:8080", "scalehouse:8080", "localhost"] {
@@ -1631,5 +1630,59 @@ test "HOSTS adds its own names, and no others" {
   scenarios.run(main, settings: ["HOSTS=scale.example"], () => {
     expect get_bins_at("scale.example").status() == 200
     expect get_bins_at("evil.example").status() == 421
+  })
+}
+
+const routes: List<(Text, Text)> = [
+  ("GET /", ""),
+  ("GET /screen.js", ""),
+  ("GET /healthz", ""),
+  ("GET /live", ""),
+  ("GET /bins", ""),
+  ("GET /bins/north", ""),
+  ("GET /bins/north/ledgers/2027-03", ""),
+  ("GET /ledgers/2027-03", ""),
+  ("GET /loads/1", ""),
+  ("GET /terms", ""),
+  ("GET /nowhere", ""),
+  ("OPTIONS /bins", ""),
+  ("POST /bins", `{"name":"south"}`),
+  ("DELETE /bins/pile", ""),
+  ("POST /bins/north/deliveries", the_truck),
+  ("POST /bins/north/withdrawals", `{"wet_bushels":100}`),
+  ("POST /loads/1/corrections", `{"wet_bushels":1,"moisture":1,"reason":"why"}`),
+  ("POST /loads/1/void", `{"reason":"why"}`),
+  ("PUT /terms", `{"standard_moisture":1,"shrink_factor":1}`),
+]
+
+// Some of these begin or end like a name that's the server's.
+const other_names: List<Text> = [
+  "evil.example", "evil.example:8090", "EVIL.example.", "dead.beef", "localhost.evil.example",
+  "evil.localhost", "192.168.1.5.evil.example", "evil.scale.example", "scale.example.evil.example",
+]
+
+test "however the server is started, no route answers to a name that isn't its own" {
+  listens = each("HOST=127.0.0.1", "HOST=0.0.0.0", "STET_BEHIND_PROXY=http")
+  hosts: List<Str> = each([], ["HOSTS="], ["HOSTS=scale.example"])
+  scenarios.run(main, settings: hosts + [listens], () => {
+    _ = add_bin("pile")
+    _ = add_bin("north")
+    _ = send_truck("4711")
+    shown = [anonymous().get("/ledgers/2027-03").body, anonymous().get("/terms").body]
+    for host in other_names {
+      for (route, body) in routes {
+        reply = send_raw(route, from_page_at(host), body)
+        expect reply.status() == 421 and not reply.contains("north")
+      }
+
+      repeat = "host: {host}\r\nidempotency-key: 4711"
+      expect send_raw("POST /bins/north/deliveries", repeat, the_truck).status() == 421
+    }
+
+    expect [anonymous().get("/ledgers/2027-03").body, anonymous().get("/terms").body] == shown
+    for at, host in ["192.168.1.5:8080", "[fd00::5]:8080", "scalehouse:8080", "localhost"] {
+      ticket = send_raw("POST /bins/north/deliveries", from_page_at(host), the_truck)
+      expect get_bins_at(host).status() == 200 and ticket.int_at("entry") == 2 + at
+    }
   })
 }
