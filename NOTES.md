@@ -23,9 +23,12 @@ Rules 1 to 6 and 8 speak of a bin's loads as they stand: each with its latest co
 15. Removing a bin changes no other bin's figures or rows.
 16. At most one write is ever done under a key, from whatever address and however late.
 17. A load that's answered with 201 is on the books at that moment, as sent or as since corrected.
+18. A request under a name that isn't the server's reads nothing and changes nothing.
 
 ## Other rules
 - There's no sign-in, and the server runs on a private network. Anyone who can reach it can record loads and change the terms.
+- In a request's `Host`, a final dot doesn't count, so `scalehouse.` is a name with no dot. One of just digits and dots counts as an IP address.
+- A form on a page at another address or name can't write, even from inside the private network, unless `HOSTS` lists that name.
 - There's one standard and one shrink factor for the whole elevator, whatever the crop. They start at 15.00% and 1.40% a point.
 - Anyone can correct or void any load, however old. A correction can't change a load's bin, its kind or its date.
 - Anyone can remove a bin that has had no loads. A body that's sent with a removal is ignored.

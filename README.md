@@ -9,7 +9,9 @@ Nobody signs in, so anyone who can reach it can read and change its data. Keep i
     stet build
     TIME_ZONE=America/Chicago tmp/main
 
-`TIME_ZONE` says when a month ends, and is UTC if it isn't set. `HOST` and `PORT` default to 127.0.0.1 and 8080, `DATA` is the data's folder (data/), and `HOSTS` lists any domain names that the server is called by. After the first run, set `DATA_THERE=1`, or a mistyped `DATA` starts an empty ledger.
+`TIME_ZONE` says when a month ends, and is UTC if it isn't set. `HOST` and `PORT` default to 127.0.0.1 and 8080, and `DATA` is the data's folder (data/). After the first run, set `DATA_THERE=1`, or a mistyped `DATA` starts an empty ledger.
+
+The server answers only to IP addresses, names with no dot, and what `HOSTS` lists, as in `HOSTS=scale.example`. Any other name gets 421, even when `HOSTS` isn't set, so that an outside web page can't reach the ledger through an office browser. Don't set `HOSTS=*`, which lists every name.
 
 The manager's screen is at http://127.0.0.1:8080/. Add a bin, weigh in two trucks, load one out, and download the month:
 

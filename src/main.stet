@@ -28,7 +28,7 @@ fn add_routes(edit router: http.Router<()>) {
   router.health("/healthz", () => true)
 }
 
-// HOSTS lists the names that the server answers to, DATA is the folder for its data, and
+// HOSTS lists the domain names that the server answers to, DATA is the folder for its data, and
 // TIME_ZONE says when the elevator's months begin.
 fn main() {
   system.private_file_modes()  // so that this machine's other users can't read what it saves
@@ -36,7 +36,10 @@ fn main() {
   port = settings.port("PORT") else 8080
   named_zone =
     settings.parsed("TIME_ZONE", name => tzdata.load(name), "a time zone, such as America/Chicago")
-  http_config = http.Config { max_body: 65_536 }
+
+  // With no hosts at all, the library would answer to any name. It also trusts a page at any host
+  // that's listed, so this isn't localhost but the loopback's broadcast address, which has no page.
+  http_config = http.Config { max_body: 65_536, hosts: ["127.255.255.255"] }
 
   // The library's idempotency keys are for one address and one day, so writes.stet keeps its own.
   store_options = saved_state.Options { idempotency_key_ttl: 0s }

@@ -1388,8 +1388,8 @@ test "a voided withdrawal's repeat is refused, until a correction brings the loa
 }
 
 // A TestClient can't send an empty header, the same one twice, or a `host` of its own.
-fn send_raw(route: Str, headers: Str, body: Str = "") -> Reply {
-  framing = "content-type: application/json\r\ncontent-length: {body.size}"
+fn send_raw(route: Str, headers: Str, body: Str = "", kind: Str = "application/json") -> Reply {
+  framing = "content-type: {kind}\r\ncontent-length: {body.size}"
   replies = scenarios.write("raw", "{route} HTTP/1.1\r\n{headers}\r\n{framing}\r\n\r\n{body}", 2s)
   scenarios.close("raw")
   replies[0]
@@ -1684,5 +1684,19 @@ test "however the server is started, no route answers to a name that isn't its o
       ticket = send_raw("POST /bins/north/deliveries", from_page_at(host), the_truck)
       expect get_bins_at(host).status() == 200 and ticket.int_at("entry") == 2 + at
     }
+  })
+}
+
+test "a form on a page at another name can't write, even if that name is a local one" {
+  settings: List<Str> = each([], ["HOSTS=scale.example"])
+  scenarios.run(main, settings: settings, () => {
+    _ = add_bin("north")
+    for origin in ["evil.example", "localhost:3000", "127.0.0.1:3000", "192.168.1.9"] {
+      headers = "host: scalehouse:8080\r\norigin: http://{origin}"
+      expect send_raw("POST /bins/north/deliveries", headers, the_truck, "text/plain").status()
+        == 403
+    }
+
+    expect holdings("north") == "0.0 0.0 null"
   })
 }
