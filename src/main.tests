@@ -854,6 +854,34 @@ test "a spreadsheet is never given a reason that it would run or convert" {
   })
 }
 
+// The last cell in each of the corrections' rows.
+fn reason_cells() -> List<Text> {
+  rows = csv.rows(anonymous().get("/ledgers/2027-03").body, ',')
+  expect rows.all(cells => cells.size == 16)
+  rows.filter(cells => cells[1] == "correction").map(cells => cells[15])
+}
+
+test "a formula is marked behind a character that a spreadsheet might drop" {
+  marked: List<Text> = [
+    " =1+1",
+    "\u{0}=1+1",
+    "\u{a0}=1+1",
+    "\u{200b}=1+1",
+    "\u{feff}=1+1",
+    "  @x",
+    "=1+1",
+  ]
+  plain: List<Text> = ["(see ticket 12)", "meter read 22, -2 off"]
+  with_server(() => {
+    fill("north", ["20"])
+    for at, reason in marked + plain {
+      expect correct(1, "{at + 1}", "20", reason).text_at("reason") == reason
+    }
+
+    expect reason_cells() == marked.map(reason => Text("'{reason}")) + plain
+  })
+}
+
 test "a reason that has a space before its sign is quoted, so that the space keeps it text" {
   with_server(() => {
     fill("north", ["16"])
