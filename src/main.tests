@@ -882,6 +882,70 @@ test "a formula is marked behind a character that a spreadsheet might drop" {
   })
 }
 
+// Gives each of these that isn't blank as a correction's reason, and checks its cell.
+fn expect_safe_cells(texts: [Text]) {
+  reasons = texts.filter(text => not text.is_blank())
+  with_server(() => {
+    fill("north", ["20"])
+    for at, reason in reasons {
+      expect correct(1, "{at + 1}", "20", reason).text_at("reason") == reason
+    }
+
+    cells = reason_cells()
+    expect cells.size == reasons.size
+    for at, reason in reasons {
+      deciding =
+        reason.chars.filter(c => c is '=' | '+' | '-' | '@' | 'a'..='z' | 'A'..='Z' | '0'..='9')
+      usual = usual_cell(reason)
+      if deciding.first() is some('=' | '+' | '-' | '@') {
+        expect cells[at].starts_with("'") and cells[at].trim_prefix("'") == usual.trim_prefix("'")
+      } else {
+        expect cells[at] == usual
+      }
+    }
+  })
+}
+
+// What the library alone makes of a reason.
+fn usual_cell(reason: Str) -> Text {
+  var sheet = csv.Writer.for_people(',', [:general, :words])
+  sheet.write_row(["north", reason])
+  csv.rows(sheet.take_text(), ',')[0][1]
+}
+
+const reason_pieces: List<Text> = [
+  "",
+  "=",
+  "+",
+  "-",
+  "@",
+  "a",
+  "Z",
+  "7",
+  "é",
+  " ",
+  "\u{0}",
+  "\u{feff}",
+  "\t",
+  "\n",
+  ",",
+  "\"",
+  "'",
+]
+
+test "every short reason is marked if a sign comes before its first letter or digit" {
+  first = reason_pieces[each(0..reason_pieces.size)]
+  expect_safe_cells(
+    reason_pieces.flat_map(second => reason_pieces.map(third => Text("{first}{second}{third}")))
+  )
+}
+
+test "so is a reason with any character before its sign" (characters: [Char; 8]) {
+  expect_safe_cells(
+    characters.flat_map(before => ["=", "+", "-", "@", ""].map(sign => Text("{before}{sign}A1")))
+  )
+}
+
 test "a reason that has a space before its sign is quoted, so that the space keeps it text" {
   with_server(() => {
     fill("north", ["16"])
