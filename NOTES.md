@@ -44,7 +44,7 @@ Rules 1 to 6 and 8 speak of a bin's loads as they stand: each with its latest co
 - An entry that was dated by a wrong clock goes in the month of the entries around it, and its row shows the date that it was given. The ledger of all bins is cut into months in the order that it was recorded, wherever that leaves the fewest entries in a month that isn't their date's. A tie goes to the later month.
 - The ledger of a month that isn't over closes on what the bin holds so far. Every bin is in every month's ledger, even a month from before it was added. A removed bin is in none, even a month from before it was removed.
 - Months are cut by the `TIME_ZONE` that's set when a sheet is downloaded, so changing it changes past months too.
-- In a sheet, a bin's name or a reason has a `'` before it if a spreadsheet would take it for a number or a formula, as with `007`, `1-2` or `-A1`. Any other name is written as it is, even one like `Dec27`. A reason also gets a `'` before a formula's sign that follows a comma, a semicolon, a tab or a line break.
+- In a sheet, a bin's name or a reason has a `'` before it if a spreadsheet would take it for a number or a formula, as with `007`, `1-2` or `-A1`. Any other name is written as it is, even one like `Dec27`. Besides the one at its start that README.md gives, a reason gets a `'` before a formula's sign that follows a comma, a semicolon, a tab or a line break.
 - A key is compared exactly, so `a` isn't `A` and `07` isn't `7`. One that's empty, isn't UTF-8 or is sent twice gets 400 `odd_key`.
 - What a route ignores doesn't make a request different: a query string, or a removal's body. Nor does how a path or a text is escaped. Spaces inside a reason do.
 - Only a load's repeat can get `voided`. A repeat of a correction or a void gets its first answer, whatever has become of the load.

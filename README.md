@@ -70,6 +70,7 @@ None of these changes anything. A request that's refused uses up no key.
 - This build reads the data of earlier builds. Those that had no corrections can't read what it writes, and those that had no removals can't once a bin has been removed. Back up `DATA` before its first run.
 - Keys that an earlier build took, when they lasted a day, are forgotten. So let every retry finish before you upgrade, or its load will be booked twice.
 - Keep the server's clock right. A load that's dated by a wrong clock goes in the month of the loads around it. So a rightly dated load can land in another month, if as many beside it have wrong dates, and a month that's over can change.
+- Open a sheet with commas as its only separator. A reason's cell begins with a `'` whenever `=`, `+`, `-` or `@` comes before its first ASCII letter or digit, so that it isn't run as a formula. Another separator could start a cell in the middle of a reason.
 - A spreadsheet may show a bin's name as a date if it looks like one, such as `Dec27` or `MAR1`. Choose another name, or import that column as text.
 
 ## What's proved
@@ -114,7 +115,7 @@ Where the proofs stop:
 - A correction's changes to shrink and adjustment, and what `GET /loads/:entry` shows.
 - That a load's kind, wet bushels and moisture are read back rightly from its entry, and that a correction can void either kind of load but can't change its kind. The proofs of a correction take both steps on trust.
 - The spreadsheets. Every cell is compared with a plain model (src/model.tests), on generated loads, corrections and voids over three bins and several months, with bins removed and added again, new terms, power cuts and a clock that's set back or years ahead. So are the tickets, the corrections' answers, `GET /loads/:entry` and `GET /bins`. The same runs check that each entry is listed once, and that every balance is one that its bin held.
-- That a reason which starts like a formula is marked with a `'` in a sheet, or is quoted if a space comes first. No spreadsheet was tried.
+- That a reason which starts like a formula is marked with a `'` in a sheet, whatever blanks or punctuation come before its sign, and is still answered as it was sent. No spreadsheet was tried.
 - That loads which an earlier build saved (test/saved_v1) are read as they were and can be corrected, and that a correction 20,000 loads back takes under two seconds.
 - That a removed bin is gone from `GET /bins`, the screen and the sheets, leaves the other bins' rows as they were, and frees its name and its place among the 1,000. That a removal survives a power cut, is done once under a key, works on a bin that an earlier build saved (test/saved_v2), and can't get through along with the bin's first delivery.
 - That `/live` sends an event when the bins change, even if one is removed just as another is added.

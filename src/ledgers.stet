@@ -25,7 +25,7 @@ fn download_all(_: Anyone, request: Request, month: YearMonth) -> Response {
       write_bin(edit sheet, state, row.key(), row.value(), period, run)
     }
 
-    sheets.download("ledger-{month}.csv", sheet)
+    download("ledger-{month}.csv", sheet)
   })
 }
 
@@ -35,7 +35,7 @@ fn download_one(_: Anyone, request: Request, name: Str, month: YearMonth) -> Res
     var sheet = new_sheet()
     bin = error.found(state.bins.get(name))
     write_bin(edit sheet, state, name, bin, period, period.run_in(state))
-    sheets.download("ledger-{name}-{month}.csv", sheet)
+    download("ledger-{name}-{month}.csv", sheet)
   })
 }
 
@@ -105,7 +105,7 @@ fn balance_before(state: State, name: Str, bin: Bin, number: Int) -> Balance {
   Balance { wet, dry, moisture: none }
 }
 
-fn write_bin(edit sheet: csv.Writer, state: State, name: Str, bin: Bin, period: Period, run: Run) {
+fn write_bin(edit sheet: Text, state: State, name: Str, bin: Bin, period: Period, run: Run) {
   var balance = balance_before(state, name, bin, run.first)
   write_balance(edit sheet, name, "opening", period.zone, period.start, balance)
 
@@ -128,21 +128,56 @@ const load_columns: List<Text> = [
 const balance_columns: List<Text> = ["bin_wet_bushels", "bin_dry_bushels", "bin_moisture"]
 const correction_columns: List<Text> = ["corrects", "reason"]
 
-fn new_sheet() -> csv.Writer {
-  columns = label_columns + load_columns + balance_columns + correction_columns
+const all_columns = label_columns + load_columns + balance_columns + correction_columns
 
-  // People type these two, so a spreadsheet has to be kept from running or converting them.
-  formats = columns.map(name => {
-    if name is "bin" | "reason" { csv.ColumnFormat.words } else { csv.ColumnFormat.general }
-  })
+// People type these two, so a spreadsheet has to be kept from running or converting them.
+const formats = all_columns.map(name => {
+  if name is "bin" | "reason" { csv.ColumnFormat.words } else { csv.ColumnFormat.general }
+})
 
-  var sheet = csv.Writer.for_people(',', formats)
-  sheet.write_row(columns)
+fn new_sheet() -> Text {
+  var sheet = Text("\u{feff}")  // Without this, Excel misreads letters outside ASCII.
+  write_row(edit sheet, all_columns)
   sheet
 }
 
+// These are the headers of `sheets.download`, which can only send what a csv.Writer holds.
+fn download(name: Str, take sheet: Text) -> Response {
+  http.bytes(200, sheets.content_type, sheet.into_bytes())
+    .as_attachment(name)
+    .header("content-security-policy", "sandbox; default-src 'none'")
+    .header("referrer-policy", "no-referrer")
+    .header("cache-control", "private, no-store")
+}
+
+// The library misses a sign that's behind a character which a spreadsheet might drop. It would
+// double a ' that we passed it, so a reason gets ours once the library has written its row.
+fn write_row(edit sheet: Text, cells: [Text]) {
+  var writer = csv.Writer.for_people(',', formats)
+  writer.write_row(cells)
+  row = writer.take_text()
+  reason_at = all_columns.size - 1
+  if not leads_with_sign(cells[reason_at]) { return sheet.add(row) }
+
+  rows = csv.rows(row, ',') catch _ { panic("the library reads what it wrote") }
+  var written = copy rows[0]
+  if written[reason_at].starts_with("'") { return sheet.add(row) }
+  written[reason_at].insert(0, "'")
+  csv.add_exact_row(edit sheet, written, ',')
+}
+
+// Whether a formula's sign comes before the first ASCII letter or digit.
+fn leads_with_sign(reason: Str) -> Bool {
+  for byte in reason.bytes {
+    if byte is '=' | '+' | '-' | '@' { return true }
+    if byte.is_letter() or byte.is_digit() { return false }
+  }
+
+  false
+}
+
 fn write_balance(
-  edit sheet: csv.Writer,
+  edit sheet: Text,
   name: Str,
   kind: Str,
   local: Zone,
@@ -150,14 +185,15 @@ fn write_balance(
   balance: Balance,
 ) {
   labels = label_cells(name, kind, local, at)
-  sheet.write_row(
-    labels + blanks(load_columns) + balance_cells(balance) + blanks(correction_columns)
+  write_row(
+    edit sheet,
+    labels + blanks(load_columns) + balance_cells(balance) + blanks(correction_columns),
   )
 }
 
 fn blanks(columns: [Text]) -> List<Text> { columns.map(_ => Text("")) }
 
-fn write_entry(edit sheet: csv.Writer, number: Int, entry: Entry, local: Zone, balance: Balance) {
+fn write_entry(edit sheet: Text, number: Int, entry: Entry, local: Zone, balance: Balance) {
   (kind, percents, remarks) = match entry.event {
     :load(booking) => (booking.kind.name, booking_percents(booking), blanks(correction_columns))
     :correction(correction) =>
@@ -166,7 +202,7 @@ fn write_entry(edit sheet: csv.Writer, number: Int, entry: Entry, local: Zone, b
 
   load_cells = ["{number}"] + percents + change_cells(entry.event.change())
   labels = label_cells(entry.bin, kind, local, entry.at)
-  sheet.write_row(labels + load_cells + balance_cells(balance) + remarks)
+  write_row(edit sheet, labels + load_cells + balance_cells(balance) + remarks)
 }
 
 fn booking_percents(booking: Booking) -> List<Text> {

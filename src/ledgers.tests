@@ -16,7 +16,7 @@ test "a load in the first millisecond of a period is in that one alone" {
 
   period = Period { zone: Zone.new_utc(), start, end }
   write_bin(edit sheet, state, "north", Bin { stock }, period, period.run_in(state))
-  rows = csv.rows(sheet.take_text(), ',')[1..]
+  rows = csv.rows(sheet, ',')[1..]
   expect rows.map(cells => cells[11..14].join(" "))
     == ["100.0 100.0 10.00", "200.0 200.0 10.50", "300.0 300.0 11.00", "300.0 300.0 11.00"]
 }

@@ -447,6 +447,8 @@ test "a ledger is a named CSV download, for a real bin and month" {
     sheet = anonymous().get("/bins/north/ledgers/2027-03")
     expect sheet.header("content-type") == "text/csv; charset=utf-8"
     expect sheet.header("content-disposition").contains("ledger-north-2027-03.csv")
+    expect sheet.header("content-security-policy") == "sandbox; default-src 'none'"
+    expect sheet.header("cache-control") == "private, no-store"
     expect sheet.body.starts_with("\u{feff}")
     expect sheet.body.lines()[0]
       == "bin,kind,time,entry,moisture,standard_moisture,shrink_factor,"
@@ -839,6 +841,7 @@ test "a spreadsheet is never given a reason that it would run or convert" {
     ("-1+1", "'-1+1"),
     ("+1 555 0100", "'+1 555 0100"),
     ("@SUM(A1)", "'@SUM(A1)"),
+    (" =A1", "' =A1"),
     ("\t=A1", "'\t'=A1"),
     ("wet;=A1", "wet;'=A1"),
     ("wet\r\n=A1", "wet\r\n'=A1"),
@@ -944,14 +947,6 @@ test "so is a reason with any character before its sign" (characters: [Char; 8])
   expect_safe_cells(
     characters.flat_map(before => ["=", "+", "-", "@", ""].map(sign => Text("{before}{sign}A1")))
   )
-}
-
-test "a reason that has a space before its sign is quoted, so that the space keeps it text" {
-  with_server(() => {
-    fill("north", ["16"])
-    _ = void(1, " =A1")
-    expect anonymous().get("/ledgers/2027-03").body.contains(`," =A1"`)
-  })
 }
 
 test "of a void and a truck that come together for the same grain, only one gets it" {
