@@ -1,7 +1,7 @@
 # Notes
 
 ## Open questions for the owner
-- Do you want to clear away an empty bin that has had loads? For now it gets 409 `has_entries`, even if its only load was voided. Taking it out of the ledgers would drop recorded loads from months that are over, against rules 7 and 10. It could be retired instead: off the screen and closed to trucks, but still in the ledgers. You'd have to say whether its name is then free, and whether its loads can still be corrected.
+None.
 
 ## Rules that must always hold
 Rules 1 to 6 and 8 speak of a bin's loads as they stand: each with its latest correction, and without those that are voided.
