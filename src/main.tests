@@ -5,8 +5,8 @@ import random
 import tasks
 import time
 import server/scenarios {
-  OpenStream, Reply, TestClient, anonymous, checkpoint, day, kill, move_clock, power_loss, start,
-  wait,
+  OpenStream, Reply, TestClient, anonymous, checkpoint, day, kill, move_clock, power_loss,
+  set_disk_fault, start, wait,
 }
 import ./model { fixed, BinId, Elevator, Write }
 
@@ -1500,6 +1500,37 @@ test "a repeat that comes together with its load's void is answered as the load 
     if early.status() == 201 { expect_repeat(early, ticket) } else { expect_voided(early, 1) }
     expect_voided(late, 1)
     expect holdings("north") == "0.0 0.0 null"
+  })
+}
+
+test "whatever fails, copies from two computers are booked once, and a ticket is never lost" {
+  with_computers(() => {
+    _ = add_bin("north")
+    replies = simulate(() => tasks.map_index(2, at => send_truck("4711", 1 + at)))
+    power_loss()
+    start([])
+    last = send_truck("4711", 3)
+    for reply in replies {
+      if reply.end is :status(201) {
+        expect last.body == reply.body and last.contains("x-already-done")
+      }
+    }
+
+    expect last.int_at("entry") == 1 and holdings("north") == "1000.0 930.0 20.00"
+  })
+}
+
+test "while nothing can be saved, a repeat is still answered, and a new load uses up no key" {
+  with_computers(() => {
+    _ = add_bin("north")
+    ticket = send_truck("4711")
+    set_disk_fault(:full)
+    expect tasks.map_index(2, at => send_truck("4712", 1 + at).status()) == [507, 507]
+    expect_repeat(send_truck("4711"), ticket)
+    set_disk_fault(:ok)
+    wait(1m)
+    expect send_truck("4712", body: `{"wet_bushels":500,"moisture":20}`).int_at("entry") == 2
+    expect holdings("north") == "1500.0 1395.0 20.00"
   })
 }
 

@@ -1,7 +1,7 @@
 // Runs the built server at its largest sizes, with real sockets and files: every bin that it
 // allows, the biggest load, a busy month from several scales at once, a correction that's 20,000
-// loads back, and a removal. Then it kills the server, and checks that the ledger it reads back
-// adds up to what each bin shows.
+// loads back, and a removal. Then it kills the server, sends the scales' loads again under their
+// keys, and checks that the ledger it reads back adds up to what each bin shows.
 import csv
 import exec
 import json { Json }
@@ -72,11 +72,22 @@ fn withdraw(api: web.Client, bin: Str, wet_bushels: Bushels) {
   _ = api.post_json<Ticket>("/bins/{bin}/withdrawals", json.encode(Withdrawal { wet_bushels }))
 }
 
-fn run_scale(api: web.Client) {
+fn post_under(api: web.Client, key: Str, path: Url, body: Text) -> List<u8> {
+  request = web.Request { method: "POST", headers: [("idempotency-key", key)], body: :json(body) }
+  api.request(path, request).body
+}
+
+// Sends each load under a key of its own, and returns the tickets.
+fn run_scale(api: web.Client, scale: Int) -> List<List<u8>> {
+  var tickets = List<List<u8>>()
   for truck in 0..trucks_per_scale {
-    _ = deliver(api, "bin-0", 950.5, 13 + truck % 12)
-    withdraw(api, "bin-0", 600.3)
+    delivery = json.encode(Delivery { wet_bushels: 950.5, moisture: 13 + truck % 12 })
+    tickets.push(post_under(api, "{scale}-in-{truck}", "/bins/bin-0/deliveries", delivery))
+    withdrawal = json.encode(Withdrawal { wet_bushels: 600.3 })
+    tickets.push(post_under(api, "{scale}-out-{truck}", "/bins/bin-0/withdrawals", withdrawal))
   }
+
+  tickets
 }
 
 fn correct_an_old_load(api: web.Client) {
@@ -150,7 +161,7 @@ fn main() {
   if api.send("/bins", extra).status() != some(409) { panic("there's no limit on bins") }
 
   first = deliver(api, "bin-1", 100_000_000, 86)
-  _ = tasks.map_index(scales, _ => run_scale(api))
+  tickets = tasks.map_index(scales, scale => run_scale(api, scale))
   correct_an_old_load(api)
   last = deliver(api, "bin-2", 0.1, 0)
   if remove_bin(api, "bin-0") != some(409) { panic("a bin with grain was removed") }
@@ -159,6 +170,10 @@ fn main() {
 
   _ = exec.stop(server, :kill, 0s)
   server = start()
+  if tasks.map_index(scales, scale => run_scale(api, scale)) != tickets {
+    panic("a repeat didn't get its first ticket")
+  }
+
   entries = 4 + 2 * scales * trucks_per_scale + later_loads
   check_ledgers(api, month_of(first).through(month_of(last)), entries)
   if exec.stop(server, :term, 10s) is not :exited(0) { panic("the server didn't stop cleanly") }
