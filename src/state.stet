@@ -38,9 +38,27 @@ pub fn State.has_entries_in(self, name: Str) -> Bool { @entries.count_by(it => i
 
 // Whether the latest correction of the entry with this number is a void.
 pub fn State.is_voided(self, number: Int) -> Bool {
+  claim result == @stands_voided(number)
+
   corrections = @entries.all_with_key(it => it.corrects, number).to_list()
   (_, latest) = corrections.last() else return false
   latest.event is :correction(correction) and correction.weighing is none
+}
+
+// Some entry voids this load, and no later one corrects it.
+pub spec fn State.stands_voided(self, load: Int) -> Bool {
+  any number: Int {
+    @correction_at(number) is some(void)
+      and void.corrects == load
+      and void.weighing is none
+      and every later: Int {
+        if later > number { @correction_at(later)?.corrects != some(load) }
+      }
+  }
+}
+
+spec fn State.correction_at(self, number: Int) -> Correction? {
+  if @entries.row(number)?.event is some(:correction(correction)) { correction } else { none }
 }
 
 // Saves the next entry along with the bin as it left it, and returns the entry's number.

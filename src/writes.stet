@@ -36,6 +36,31 @@ inline fn decide(
   write: Write,
   change: Edit<State, Answer>,
 ) -> Outcome {
+  // **No second write.** Under a used key nothing is done, whatever is asked.
+  claim if key is some(id) and (old state).keys.row(id) is some(used) {
+    succeeds and identical(state, old state) and match result {
+      :done(_) => false
+      :key_reused => write != used.write
+      :voided(load) =>
+        write == used.write and used.entry == some(load) and state.stands_voided(load)
+      :repeated(answer) => write == used.write and answer == used.answer
+    }
+  }
+
+  // **No missing truck.** A first answer isn't given again while its load stands voided.
+  claim if key is some(id) and (old state).keys.row(id) is some(used) and used.entry is some(load) {
+    if state.stands_voided(load) { succeeds and result is not :repeated(_) }
+  }
+
+  // Any other write is tried, and if it's done then its key is used from then on.
+  claim if succeeds and key is none { result is :done(_) }
+  claim if succeeds and key is some(id) and not (old state).keys.has(id) {
+    result is :done(answer)
+      and state.keys.row(id) is some(used)
+      and used.write == write
+      and used.answer == answer
+  }
+
   id = key else return :done(change(edit state, edit tx))
   if state.keys.get(id) is some(used) {
     if used.write != write { return :key_reused }
