@@ -7,7 +7,7 @@ import ./state { database, State }
 import ./used_key { Answer, UsedKey, Write }
 
 // Makes the `change` that carries out this `write`, unless the request's key has been used.
-pub inline fn once(request: Request, write: Write, change: Edit<State, Answer>) -> Response {
+pub fn once(request: Request, write: Write, change: Edit<State, Answer>) -> Response {
   key = key_of(request)
   database.write(request, rules.no_caller(), (state, tx) => {
     respond(request, decide(edit state, edit tx, key, write, change))
@@ -29,7 +29,8 @@ fn odd_key() -> error.Error {
 
 type Outcome = done(Answer) | repeated(Answer) | key_reused | voided(load: Int)
 
-inline fn decide(
+// Makes the change, or says why it isn't made. A change that fails saves nothing, not even its key.
+fn decide(
   edit state: State,
   edit tx: Tx,
   key: Text?,
