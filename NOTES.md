@@ -28,7 +28,7 @@ Rules 1 to 6 and 8 speak of a bin's loads as they stand: each with its latest co
 ## Other rules
 - There's no sign-in, and the server runs on a private network. Anyone who can reach it can record loads and change the terms.
 - In a request's `Host`, a final dot doesn't count, so `scalehouse.` is a name with no dot. One of just digits and dots counts as an IP address.
-- A form on a page at another address or name can't write, even from inside the private network, unless `HOSTS` lists that name.
+- A form on a page that's at another name or address than the server's can't write, even from inside the private network.
 - There's one standard and one shrink factor for the whole elevator, whatever the crop. They start at 15.00% and 1.40% a point.
 - Anyone can correct or void any load, however old. A correction can't change a load's bin, its kind or its date.
 - Anyone can remove a bin that has had no loads. A body that's sent with a removal is ignored.

@@ -67,7 +67,8 @@ None of these changes anything. A request that's refused uses up no key.
 ## Limits
 - One pair of terms serves every bin. A load keeps the terms that it was recorded under, so a correction can't mend terms that were mistyped.
 - A correction goes through all of its bin's loads, and other writes wait for it. That took about 15 ms for a bin of 20,000 loads, and 0.7 s for a million.
-- This build reads the data of earlier builds. Those that had no corrections can't read what it writes, and those that had no removals can't once a bin has been removed. Back up `DATA` before its first run.
+- This build reads the data of earlier builds. They may refuse what it writes, and all of them do once a key has been used. Back up `DATA` before its first run.
+- Each used key is kept with its answer, in memory as well as on disk. A million loads took about 460 MB of memory with keys, and 90 MB without.
 - Keys that an earlier build took, when they lasted a day, are forgotten. So let every retry finish before you upgrade, or its load will be booked twice.
 - Keep the server's clock right. A load that's dated by a wrong clock goes in the month of the loads around it. So a rightly dated load can land in another month, if as many beside it have wrong dates, and a month that's over can change.
 - Open a sheet with commas as its only separator. A reason's cell begins with a `'` whenever `=`, `+`, `-` or `@` comes before its first ASCII letter or digit, so that it isn't run as a formula. Another separator could start a cell in the middle of a reason.
@@ -94,6 +95,10 @@ Of one removal:
 - It's accepted just when a bin has that exact name, no wet bushels and no entries, and that bin is then gone from the stored data. A refusal changes nothing.
 - No other bin changes, and nor does any entry or the terms.
 
+Of one write under a key:
+- If the key has been used, nothing changes. A different write gets `key_reused`. The same write gets its first answer, unless the load that's noted with the key stands voided, and just then it gets `voided`.
+- If the key is new and the write is done, the key is stored with that write and its answer.
+
 Of every route, including any that's added later:
 - A bin's dry and wet bushels stay equal to the sum of its entries: deliveries minus withdrawals, plus what corrections booked.
 - When it's recorded, a load is shrunk by the terms in force, and a withdrawal at its bin's blend. Its dry bushels are its wet ones minus that shrink, apart from a withdrawal's adjustment, as above.
@@ -101,6 +106,7 @@ Of every route, including any that's added later:
 - A bin's blend and its lowest and highest moisture change only with an entry, and as that load or correction requires. The entry records the bin's new moisture.
 - Entries are numbered in turn and dated when they're recorded. None is edited or removed.
 - No bin is removed while it has grain, or if it has any entry.
+- A used key is never edited or removed.
 - Each addition, change or removal of a bin raises a counter, and nothing lowers it. That `/live` then tells the screen is only tested.
 
 That last list is also checked at each write, and no route may skip its proof. Data that's already saved isn't checked again.
@@ -112,6 +118,8 @@ Where the proofs stop:
 
 ## What's only tested
 - That the routes pass on the bin and the numbers that were sent, and write their replies correctly, with the right status and code for each refusal, and the earliest refused load in a correction's message.
+- That a key is read rightly, that every route's values are all compared, that a fair write under a new key is done, that the load which is noted with a key is the one on its ticket, and that a refused request uses up no key. Keyed writes are compared with the plain model, from three addresses, between power cuts and jumps of the clock. They're also tried at the same moment, on a full disk, after 400 days, and on data that has an earlier build's keys (test/saved_v3). The compiler keeps a route from writing without looking at its key.
+- That every route answers 421 to a name that isn't the server's, and changes nothing, whatever address the server listens on. The library makes that check.
 - A correction's changes to shrink and adjustment, and what `GET /loads/:entry` shows.
 - That a load's kind, wet bushels and moisture are read back rightly from its entry, and that a correction can void either kind of load but can't change its kind. The proofs of a correction take both steps on trust.
 - The spreadsheets. Every cell is compared with a plain model (src/model.tests), on generated loads, corrections and voids over three bins and several months, with bins removed and added again, new terms, power cuts and a clock that's set back or years ahead. So are the tickets, the corrections' answers, `GET /loads/:entry` and `GET /bins`. The same runs check that each entry is listed once, and that every balance is one that its bin held.

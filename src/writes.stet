@@ -53,7 +53,7 @@ fn decide(
     if state.stands_voided(load) { succeeds and result is not :repeated(_) }
   }
 
-  // Any other write is tried, and if it's done then its key is used from then on.
+  // Any other write is done or fails, and if it's done then its key is used from then on.
   claim if succeeds and key is none { result is :done(_) }
   claim if succeeds and key is some(id) and not (old state).keys.has(id) {
     result is :done(answer)
