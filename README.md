@@ -66,6 +66,10 @@ None of these changes anything. A request that's refused uses up no key.
 
 ## Limits
 - One pair of terms serves every bin. A load keeps the terms that it was recorded under, so a correction can't mend terms that were mistyped.
+- A bin that's never emptied goes on losing dry bushels on paper when dry and wet grain blend in it. Suppose that it holds 50,000 at 15%, and that over and over, 1,000 at 13% and 1,000 at 17% come in and 2,000 go out. It loses 28.0 dry bushels each time, and after 500 rounds it shows 36,000.0.
+- A load that's voided and recorded in another bin goes last there, so that bin's earlier withdrawals aren't charged afresh.
+- `/healthz` says that the server is up even while nothing can be saved.
+- A month of around a million entries may be too large to download.
 - A correction goes through all of its bin's loads, and other writes wait for it. That took about 15 ms for a bin of 20,000 loads, and 0.7 s for a million.
 - This build reads the data of earlier builds. They may refuse what it writes, and all of them do once a key has been used. Back up `DATA` before its first run.
 - Each used key is kept with its answer, in memory as well as on disk. A million loads took about 460 MB of memory with keys, and 90 MB without.
