@@ -3,20 +3,19 @@ import csv
 import json
 import random
 import tasks
-import time
 import server/scenarios {
-  OpenStream, Reply, TestClient, anonymous, checkpoint, day, kill, move_clock, power_loss,
-  set_disk_fault, start, wait,
+  Reply, TestClient, anonymous, checkpoint, day, kill, power_loss, set_disk_fault, start, wait,
 }
-import ./model { fixed, BinId, Elevator, Write }
+import ./model { BinId, Elevator, Write, fixed }
+import ./scenes/client {
+  add_bin, balances, bin_names, changes, charge, correct, deliver, expect_refusal, expect_repeat,
+  figures, fill, fill_north, follow, holdings, keyed, ledger, load_as, mistype_north, next_view,
+  refusal, remove_bin, send_raw, send_truck, set_clock, set_factor, the_truck, void, withdraw,
+}
 
 with scenarios
 
 fn with_server(scenario: fn()) { scenarios.run(main, scenario) }
-
-fn add_bin(name: Str) -> Reply {
-  anonymous().post("/bins", json.object().put("name", name).finish())
-}
 
 test "a bin survives a crash, and its name can't be used again in any case" {
   with_server(() => {
@@ -33,16 +32,6 @@ test "a bin's name has to be plain" {
     expect add_bin("a".repeat(41)).status() == 400
     expect add_bin("a".repeat(40)).status() == 201
   })
-}
-
-fn deliver(bin: Str, wet: Str, moisture: Str) -> Reply {
-  anonymous().post("/bins/{bin}/deliveries", "\{\"wet_bushels\":{wet},\"moisture\":{moisture}}")
-}
-
-// A bin's wet bushels, dry bushels and moisture.
-fn holdings(bin: Str) -> Text {
-  shown = anonymous().get("/bins/{bin}")
-  ["wet_bushels", "dry_bushels", "moisture"].map(field => shown.json_at(field)).join(" ")
 }
 
 test "deliveries are shrunk and blended in their own bin, and survive a power cut" {
@@ -79,17 +68,6 @@ test "a delivery that makes no sense is refused, and changes nothing" {
     expect anonymous().get("/bins/nowhere").status() == 404
     expect holdings("north") == "0.0 0.0 null"
   })
-}
-
-fn withdraw(bin: Str, wet: Str) -> Reply {
-  anonymous().post("/bins/{bin}/withdrawals", "\{\"wet_bushels\":{wet}}")
-}
-
-// North then has 4,000 wet bushels at 17%, which are 3,888 dry.
-fn fill_north() {
-  expect add_bin("north").status() == 201
-  expect deliver("north", "3000", "16").status() == 201
-  expect deliver("north", "1000", "20").status() == 201
 }
 
 test "a withdrawal comes out at the blend, and can't name a moisture of its own" {
@@ -134,13 +112,6 @@ test "a tenth past a bin's dry bushels is adjusted by a tenth, however large the
     expect withdraw("north", wet).json_at("adjustment") == "-0.1"
     expect holdings("north") == "{left} 0.0 15.00"
   })
-}
-
-// A ticket's moisture, shrink, adjustment and dry bushels, or else why the load was refused.
-fn charge(reply: Reply) -> Text {
-  if reply.status() != 201 { return refusal(reply) }
-  fields: List<Text> = ["moisture", "shrink_bushels", "adjustment", "dry_bushels"]
-  fields.map(field => reply.json_at(field)).join(" ")
 }
 
 // Blends 200,000 bushels in north, and loads out every truck that its dry bushels cover in full.
@@ -202,12 +173,6 @@ test "the sheet shows the last trucks' adjustments, and its dry bushels sum to n
 
 fn tenths(bushels: Str) -> Int {
   bushels.replace(".", "").to_int() else panic("that's a number")
-}
-
-// Adds a bin with 1,000 bushels at each of these moistures.
-fn fill(bin: Str, moistures: [Str]) {
-  expect add_bin(bin).status() == 201
-  for moisture in moistures { expect deliver(bin, "1000", moisture).status() == 201 }
 }
 
 test "a charge isn't adjusted until it passes the bin's dry bushels" {
@@ -332,8 +297,6 @@ test "a withdrawal is refused while mistyped terms would shrink it past nothing"
   })
 }
 
-fn refusal(reply: Reply) -> Text { "{reply.status()} {reply.text_at("error")}" }
-
 test "each refusal has its own status and code, and leaves no trace" {
   with_server(() => {
     _ = add_bin("north")
@@ -350,12 +313,6 @@ test "each refusal has its own status and code, and leaves no trace" {
   })
 }
 
-// What the manager's page does: it waits for an event, and then reads the bins.
-fn next_view(live: OpenStream) -> Reply {
-  expect live.read_for(1s).size == 1
-  anonymous().get("/bins")
-}
-
 test "an open screen is told at once, and again after each change to the bins" {
   with_server(() => {
     live = anonymous().stream("/live")
@@ -370,13 +327,6 @@ test "an open screen is told at once, and again after each change to the bins" {
     expect withdraw("north", "5000").status() == 409
     expect live.read_for(20s).is_empty()
   })
-}
-
-// Reads the bins after each event, until the stream is quiet, and returns the last that it read.
-fn follow(live: OpenStream) -> Text {
-  var shown = ""
-  while live.next(3s).end is not :gave_up { shown = anonymous().get("/bins").body }
-  shown
 }
 
 test "after loads that come together, every screen ends on the true figures" {
@@ -399,18 +349,6 @@ test "after loads that come together, every screen ends on the true figures" {
 
     for figures in shown { expect figures == anonymous().get("/bins").body }
   })
-}
-
-fn set_clock(to: Str) {
-  wanted = time.parse(to) else panic("that's a time")
-  move_clock(wanted - Moment.from_ms(checkpoint().at))
-}
-
-// The rows of a downloaded sheet below its header, without any quotes.
-fn ledger(path: Str) -> List<Text> {
-  sheet = anonymous().get(path)
-  expect sheet.status() == 200
-  csv.rows(sheet.body, ',')[1..].map(cells => cells.join(","))
 }
 
 test "a month's ledger opens where the last one closed, and has only its own entries" {
@@ -488,11 +426,6 @@ test "the months still add up after the clock was set back" {
     expect ledger("/ledgers/2027-03")[1].ends_with(",0.0,0.0,,,")
     expect april[0].ends_with(",0.0,0.0,,,") and april[3].ends_with(",300.0,300.0,15.00,,")
   })
-}
-
-// The balance in each row: the bin's wet bushels, dry bushels and moisture.
-fn balances(month: Str) -> List<Text> {
-  ledger("/bins/north/ledgers/{month}").map(row => row.split(',').list()[11..14].join(" "))
 }
 
 test "after the clock was set back within a month, the next opens on the bin's true moisture" {
@@ -584,47 +517,9 @@ test "the manager's page and its script are served" {
   })
 }
 
-// A withdrawal's correction has no moisture.
-fn figures(wet: Str, moisture: Str, reason: Str) -> Text {
-  moisture_field = if moisture == "" { "" } else { "\"moisture\":{moisture}," }
-  "\{\"wet_bushels\":{wet},{moisture_field}\"reason\":{json.quote(reason)}}"
-}
-
-fn correct(entry: Int, wet: Str, moisture: Str = "", reason: Str = "mistyped") -> Reply {
-  anonymous().post("/loads/{entry}/corrections", figures(wet, moisture, reason))
-}
-
-fn void(entry: Int, reason: Str = "mistyped") -> Reply {
-  anonymous().post("/loads/{entry}/void", json.object().put("reason", reason).finish())
-}
-
-// A correction's changes to wet bushels, shrink, adjustment and dry bushels, or why it was refused.
-fn changes(reply: Reply) -> Text {
-  if reply.status() != 201 { return refusal(reply) }
-  fields: List<Text> = ["wet_bushels", "shrink_bushels", "adjustment", "dry_bushels"]
-  fields.map(field => reply.json_at(field)).join(" ")
-}
-
 fn extremes(bin: Str) -> Text {
   shown = anonymous().get("/bins/{bin}")
   "{shown.json_at("lowest_moisture")} {shown.json_at("highest_moisture")}"
-}
-
-// A load's wet bushels, moisture, shrink, adjustment and dry bushels, as `recorded` or `now`.
-fn load_as(when: Str, entry: Int) -> Text {
-  shown = anonymous().get("/loads/{entry}")
-  if shown.json_at(when) == "null" { return "null" }
-  fields: List<Text> = ["wet_bushels", "moisture", "shrink_bushels", "adjustment", "dry_bushels"]
-  fields.map(field => shown.json_at("{when}.{field}")).join(" ")
-}
-
-// North's second delivery should have been at 20%.
-fn mistype_north() {
-  _ = add_bin("north")
-  _ = deliver("north", "3000", "16")
-  _ = deliver("north", "1000", "0.20")
-  _ = withdraw("north", "500")
-  expect holdings("north") == "3500.0 3458.0 12.05"
 }
 
 test "a corrected moisture mends the bin, is shown live, and is kept through a restart" {
@@ -758,10 +653,6 @@ test "a correction can leave the bushels as they were, and still move the blend"
     expect changes(correct(1, "1000", "12")) == "0.0 0.0 0.0 0.0"
     expect holdings("north") == "1000.0 1000.0 12.00"
   })
-}
-
-fn expect_refusal(reply: Reply, why: Str, load: Int) {
-  expect refusal(reply) == why and reply.text_at("message").starts_with("Load {load} ")
 }
 
 test "a correction is refused if a load would have been, whatever came in later" {
@@ -977,13 +868,6 @@ test "whatever fails, a correction or a void that's sent again under its key is 
     expect office.post(path, body).int_at("entry") == 4
     expect holdings("north") == expected
   })
-}
-
-fn remove_bin(name: Str) -> Reply { anonymous().delete("/bins/{name}") }
-
-fn bin_names() -> List<Text> {
-  shown = anonymous().get("/bins")
-  List.filled_by(shown.int_at("bins.size"), at => shown.text_at("bins.{at}.name"))
 }
 
 test "a removed bin leaves the list and the ledgers for good, and takes no entry's number" {
@@ -1342,23 +1226,6 @@ fn with_computers(scenario: fn()) {
   scenarios.run(main, settings: ["STET_BEHIND_PROXY=http"], scenario)
 }
 
-fn keyed(key: Str, computer: Int = 1) -> TestClient {
-  anonymous()
-    .with_header("idempotency-key", key)
-    .with_header("x-forwarded-for", "192.168.1.{computer}")
-}
-
-const the_truck = `{"wet_bushels":1000,"moisture":20}`
-
-fn send_truck(key: Str, computer: Int = 1, body: Str = the_truck) -> Reply {
-  keyed(key, computer).post("/bins/north/deliveries", body)
-}
-
-fn expect_repeat(reply: Reply, first: Reply) {
-  expect reply.status() == first.status() and reply.body == first.body
-  expect reply.header("x-already-done") == "1" and not first.contains("x-already-done")
-}
-
 fn expect_reused(reply: Reply) {
   expect refusal(reply) == "409 key_reused" and reply.header("x-key-conflict") == "key_reused"
 }
@@ -1434,11 +1301,6 @@ test "a late repeat of a correction or a removal doesn't undo what came after it
   })
 }
 
-fn set_factor(factor: Str) {
-  terms = "\{\"standard_moisture\":15,\"shrink_factor\":{factor}}"
-  expect anonymous().put("/terms", terms).status() == 200
-}
-
 fn expect_voided(reply: Reply, load: Int) {
   expect_refusal(reply, "409 voided", load)
   expect reply.text_at("message").contains("new key") and not reply.contains("x-already-done")
@@ -1472,14 +1334,6 @@ test "a voided withdrawal's repeat is refused, until a correction brings the loa
     expect_repeat(keyed("out-1").post(path, body), ticket)
     expect holdings("north") == "800.0 744.0 20.00"
   })
-}
-
-// A TestClient can't send an empty header, the same one twice, or a `host` of its own.
-fn send_raw(route: Str, headers: Str, body: Str = "", kind: Str = "application/json") -> Reply {
-  framing = "content-type: {kind}\r\ncontent-length: {body.size}"
-  replies = scenarios.write("raw", "{route} HTTP/1.1\r\n{headers}\r\n{framing}\r\n\r\n{body}", 2s)
-  scenarios.close("raw")
-  replies[0]
 }
 
 test "a repeat that comes together with its load's void is answered as the load then stood" {
