@@ -8,14 +8,19 @@ import server/scenarios {
 }
 import ./model { BinId, Elevator, Write, fixed }
 import ./scenes/client {
-  add_bin, balances, bin_names, changes, charge, correct, deliver, expect_refusal, expect_repeat,
-  figures, fill, fill_north, follow, holdings, keyed, ledger, load_as, mistype_north, next_view,
-  refusal, remove_bin, send_raw, send_truck, set_clock, set_factor, the_truck, void, withdraw,
+  add_bin, balances, bin_names, changes, charge, correct, correction_body, deliver, expect_refusal,
+  expect_repeat, fill, fill_north, follow, holdings, keyed, ledger, load_as, mistype_north,
+  next_view, refusal, remove_bin, send_raw, send_truck, set_clock, set_terms, the_truck, values,
+  void, withdraw,
 }
 
 with scenarios
 
-fn with_server(scenario: fn()) { scenarios.run(main, scenario) }
+pub fn with_server(scenario: fn()) { with_settings([], scenario) }
+
+pub fn with_settings(settings: [Str], scenario: fn()) {
+  scenarios.run(main, settings: settings, scenario)
+}
 
 test "a bin survives a crash, and its name can't be used again in any case" {
   with_server(() => {
@@ -216,7 +221,7 @@ test "an adjusted truck still has its shrink at the blend, and nothing is owed f
 test "a charge is raised if new terms would leave more dry bushels than wet ones" {
   with_server(() => {
     fill("d", ["15"])
-    _ = anonymous().put("/terms", `{"standard_moisture":13,"shrink_factor":1.4}`)
+    set_terms("13", "1.4")
     expect charge(withdraw("d", "500")) == "15.00 14.0 14.0 500.0"
     expect holdings("d") == "500.0 500.0 15.00"
   })
@@ -256,7 +261,7 @@ test "whatever fails, a load that's sent again under its key is recorded once" {
 
   with_server(() => {
     fill_north()
-    scale = anonymous().with_header("idempotency-key", "ticket-3")
+    scale = keyed("ticket-3")
     _ = simulate(() => scale.post(path, body))
     expect scale.post(path, body).int_at("entry") == 3
     expect holdings("north") == expected
@@ -267,8 +272,7 @@ test "new terms are kept, and apply only to later loads" {
   with_server(() => {
     expect anonymous().get("/terms").body == `{"standard_moisture":15.00,"shrink_factor":1.4000}`
     fill_north()
-    expect anonymous().put("/terms", `{"standard_moisture":14,"shrink_factor":1.25}`).status()
-      == 200
+    set_terms("14", "1.25")
     kill()
     start([])
     expect holdings("north") == "4000.0 3888.0 17.00"
@@ -292,7 +296,7 @@ test "terms have to be whole and in range" {
 test "a withdrawal is refused while mistyped terms would shrink it past nothing" {
   with_server(() => {
     fill_north()
-    _ = anonymous().put("/terms", `{"standard_moisture":1.5,"shrink_factor":14}`)
+    set_terms("1.5", "14")
     expect withdraw("north", each("1", "4000")).text_at("error") == "too_wet"
   })
 }
@@ -306,7 +310,7 @@ test "each refusal has its own status and code, and leaves no trace" {
     expect refusal(deliver("north", "0.1", "86.43")) == "422 too_wet"
     expect withdraw("north", "1").int_at("entry") == 3
 
-    _ = anonymous().put("/terms", `{"standard_moisture":1.5,"shrink_factor":14}`)
+    set_terms("1.5", "14")
     expect refusal(withdraw("north", "1")) == "422 too_wet"
     expect refusal(withdraw("north", "99999999.1")) == "409 not_enough_grain"
     expect holdings("north") == "99999999.0 96499999.0 15.00"
@@ -402,7 +406,7 @@ test "a ledger is a named CSV download, for a real bin and month" {
 }
 
 test "a month ends at the elevator's own midnight" {
-  scenarios.run(main, settings: ["TIME_ZONE=America/Chicago"], () => {
+  with_settings(["TIME_ZONE=America/Chicago"], () => {
     _ = add_bin("north")
     set_clock("2027-04-01T04:59:59Z")
     _ = deliver("north", "100", "15")
@@ -489,7 +493,7 @@ test "a load that's dated years out leaves the months that are over as they were
 // at 20% and 1,000 at 16%, and 1,500 went out. The standard was set to 13%, and 100 went out.
 const saved_v1: [(Str, [u8])] = embed "../test/saved_v1/"
 
-fn with_saved(folder: [(Str, [u8])], scenario: fn()) {
+pub fn with_saved(folder: [(Str, [u8])], scenario: fn()) {
   paths = folder.map(((name, _)) => "data/{name}")
   files = List.filled_by(paths.size, at => (paths[at][..], folder[at].1))
   scenarios.run(main, files: files, scenario)
@@ -518,8 +522,7 @@ test "the manager's page and its script are served" {
 }
 
 fn extremes(bin: Str) -> Text {
-  shown = anonymous().get("/bins/{bin}")
-  "{shown.json_at("lowest_moisture")} {shown.json_at("highest_moisture")}"
+  values(anonymous().get("/bins/{bin}"), ["lowest_moisture", "highest_moisture"])
 }
 
 test "a corrected moisture mends the bin, is shown live, and is kept through a restart" {
@@ -527,8 +530,8 @@ test "a corrected moisture mends the bin, is shown live, and is kept through a r
     mistype_north()
     live = anonymous().stream("/live")
     _ = next_view(live)
-    office = anonymous().with_header("idempotency-key", "correction-1")
-    body = figures("1000", "20", "meter read 20")
+    office = keyed("correction-1")
+    body = correction_body("1000", "20", "meter read 20")
     receipt = office.post("/loads/2/corrections", body)
     bin = `{"name":"north","wet_bushels":3500.0,"dry_bushels":3402.0,"moisture":17.00,"lowest_moisture":16.00,"highest_moisture":20.00}`
     expect receipt.status() == 201 and receipt.text_at("at").starts_with("2027-03-01T09:")
@@ -608,7 +611,7 @@ test "later withdrawals are charged afresh, each under the terms that it was rec
   with_server(() => {
     fill("north", ["20", "16"])
     _ = withdraw("north", "1500")
-    _ = anonymous().put("/terms", `{"standard_moisture":13,"shrink_factor":1.4}`)
+    set_terms("13", "1.4")
     _ = withdraw("north", "100")
     expect_each_load_keeps_its_terms()
   })
@@ -679,9 +682,9 @@ test "a correction is refused if a load would have been, whatever came in later"
 test "a correction is refused if it makes a later withdrawal too wet for its own terms" {
   with_server(() => {
     fill("north", ["16"])
-    _ = anonymous().put("/terms", `{"standard_moisture":15,"shrink_factor":50}`)
+    set_terms("15", "50")
     _ = withdraw("north", "100")
-    _ = anonymous().put("/terms", `{"standard_moisture":15,"shrink_factor":1.4}`)
+    set_terms("15", "1.4")
     expect_refusal(correct(1, "1000", "17.01"), "422 too_wet", 2)
   })
 }
@@ -715,8 +718,8 @@ test "the longest reason is kept, and its answer is given again to a retry" {
   reason = each("a", "🌽", "\u{1}", "\"", "<").repeat(200)
   with_server(() => {
     fill("n".repeat(40), ["16"])
-    office = anonymous().with_header("idempotency-key", "correction-1")
-    body = figures("100000000", "80", reason)
+    office = keyed("correction-1")
+    body = correction_body("100000000", "80", reason)
     receipt = office.post("/loads/1/corrections", body)
     expect receipt.text_at("reason") == reason
     expect office.post("/loads/1/corrections", body).body == receipt.body
@@ -834,7 +837,7 @@ test "every short reason is marked if a sign comes before its first letter or di
   )
 }
 
-test "so is a reason with any character before its sign" (characters: [Char; 8]) {
+test "a reason is marked whatever character comes before its sign" (characters: [Char; 8]) {
   expect_safe_cells(
     characters.flat_map(before => ["=", "+", "-", "@", ""].map(sign => Text("{before}{sign}A1")))
   )
@@ -857,13 +860,13 @@ test "of a void and a truck that come together for the same grain, only one gets
 
 test "whatever fails, a correction or a void that's sent again under its key is recorded once" {
   (path, body, expected) = each(
-    ("/loads/2/corrections", figures("1000", "20", "mistyped"), "3500.0 3402.0 17.00"),
+    ("/loads/2/corrections", correction_body("1000", "20", "mistyped"), "3500.0 3402.0 17.00"),
     ("/loads/2/void", Text(`{"reason":"wrong bin"}`), "2500.0 2465.0 16.00"),
   )
 
   with_server(() => {
     mistype_north()
-    office = anonymous().with_header("idempotency-key", "correction-1")
+    office = keyed("correction-1")
     _ = simulate(() => office.post(path, body))
     expect office.post(path, body).int_at("entry") == 4
     expect holdings("north") == expected
@@ -894,7 +897,7 @@ test "a bin is removed by its exact name, and is then as unknown as one that was
   with_server(() => {
     _ = add_bin("nroth")
     for name in ["NROTH", "south"] { expect remove_bin(name).status() == 404 }
-    office = anonymous().with_header("idempotency-key", "removal-1")
+    office = keyed("removal-1")
     for _ in 0..2 { expect office.delete("/bins/nroth").status() == 204 }
 
     expect remove_bin("nroth").status() == 404
@@ -1014,7 +1017,7 @@ test "of a bin's removal and its first delivery that come together, only one get
 test "whatever fails, a removal that's sent again under its key is done once" {
   with_server(() => {
     _ = add_bin("pile")
-    office = anonymous().with_header("idempotency-key", "removal-1")
+    office = keyed("removal-1")
     _ = simulate(() => office.delete("/bins/pile"))
     expect office.delete("/bins/pile").status() == 204 and bin_names().is_empty()
 
@@ -1055,29 +1058,22 @@ type Action =
 type Actions = List<Action> where it.size <= 24
 
 const ticket_fields: List<Text> = [
-  "entry", "kind", "moisture", "wet_bushels", "shrink_bushels", "adjustment", "dry_bushels", "bin",
+  "entry", "kind", "wet_bushels", "moisture", "shrink_bushels", "adjustment", "dry_bushels", "bin",
 ]
 
-fn outcome(reply: Reply) -> Text {
-  if reply.status() != 201 { return refusal(reply) }
-  "201 {ticket_fields.map(field => reply.json_at(field)).join(" ")}"
+// A reply, as the model words it.
+fn outcome(reply: Reply, fields: [Text]) -> Text {
+  if reply.status() != 201 { return refusal_and_load(reply) }
+  "201 {values(reply, fields)}"
 }
 
 fn withdraw_from_both(edit plain: Elevator, bin: BinId, wet: Int) {
-  expect outcome(withdraw(bin.name, fixed(wet, 1))) == plain.withdraw(bin, wet)
+  expect outcome(withdraw(bin.name, fixed(wet, 1)), ticket_fields) == plain.withdraw(bin, wet)
 }
 
 const receipt_fields: List<Text> = [
   "entry", "kind", "corrects", "wet_bushels", "shrink_bushels", "adjustment", "dry_bushels", "bin",
 ]
-
-fn correction_outcome(reply: Reply) -> Text {
-  if reply.status() == 201 {
-    return "201 {receipt_fields.map(field => reply.json_at(field)).join(" ")}"
-  }
-
-  refusal_and_load(reply)
-}
 
 // A refusal, and then the number of any load that its message names.
 fn refusal_and_load(reply: Reply) -> Text {
@@ -1095,18 +1091,14 @@ fn correct_in_both(edit plain: Elevator, pick: u8, right: (Int, Int)?) {
     none => void(entry, reason)
   }
 
-  expect correction_outcome(reply) == plain.correct(entry, right, reason)
+  expect outcome(reply, receipt_fields) == plain.correct(entry, right, reason)
 }
 
 fn load_outcome(entry: Int) -> Text {
   shown = anonymous().get("/loads/{entry}")
   if shown.status() != 200 { return refusal(shown) }
-  both = ["recorded", "now"].map(when => {
-    if shown.json_at(when) == "null" { return Text("null") }
-    ticket_fields[2..7].map(field => shown.json_at("{when}.{field}")).join(" ")
-  })
-
-  "{shown.text_at("kind")} {shown.text_at("bin")} {both.join(" ")}"
+  figures = "{load_as("recorded", entry)} {load_as("now", entry)}"
+  "{shown.text_at("kind")} {shown.text_at("bin")} {figures}"
 }
 
 fn status_or_refusal(reply: Reply) -> Text {
@@ -1118,7 +1110,7 @@ fn act_on_both(edit plain: Elevator, action: Action) {
   match action {
     :deliver(bin, wet, moisture) => {
       reply = deliver(bin.name, fixed(wet, 1), fixed(moisture, 2))
-      expect outcome(reply) == plain.deliver(bin, wet, moisture)
+      expect outcome(reply, ticket_fields) == plain.deliver(bin, wet, moisture)
     }
     :withdraw(bin, wet) => withdraw_from_both(edit plain, bin, wet)
     :leave(bin, left) => withdraw_from_both(edit plain, bin, max(plain.held(bin).wet - left, 1))
@@ -1175,7 +1167,7 @@ fn expect_same_bins(plain: Elevator) {
 
 // Checks every ticket, the bins after each action, and at the end every load and every sheet.
 fn compare_with_model(actions: [Action]) {
-  scenarios.run(main, settings: ["TIME_ZONE=America/Chicago"], () => {
+  with_settings(["TIME_ZONE=America/Chicago"], () => {
     var plain = Elevator()
     for bin in BinId.all { expect add_bin(bin.name).status() == 201 }
     for action in actions {
@@ -1199,7 +1191,7 @@ test "tickets, bins and sheets agree with a plain model" (actions: Actions) {
 
 // Generated lists are short, and their numbers lean to the ends of their ranges. This has a long
 // run of ordinary loads, which is what fills a bin with many moistures over several months.
-test "they still agree after a busy season" (seed: u64) {
+test "tickets, bins and sheets agree with a plain model after a busy season" (seed: u64) {
   set_time_limit(120s)
   var rng = random.new(seed), actions = List<Action>()
   for _ in 0..112 {
@@ -1222,9 +1214,7 @@ test "they still agree after a busy season" (seed: u64) {
 }
 
 // The server takes each client's address from a header, as it would from a proxy.
-fn with_computers(scenario: fn()) {
-  scenarios.run(main, settings: ["STET_BEHIND_PROXY=http"], scenario)
-}
+pub fn with_computers(scenario: fn()) { with_settings(["STET_BEHIND_PROXY=http"], scenario) }
 
 fn expect_reused(reply: Reply) {
   expect refusal(reply) == "409 key_reused" and reply.header("x-key-conflict") == "key_reused"
@@ -1244,7 +1234,7 @@ test "a ticket is booked once, whichever computer sends it and however it's writ
     expect_reused(send_truck("4711", 3, `{"wet_bushels":1001,"moisture":20}`))
     expect_reused(keyed("4711", 3).post("/bins/north/withdrawals", `{"wet_bushels":100}`))
     expect_reused(keyed("4711", 3).post("/bins", `{"name":"south"}`))
-    expect bin_names() == ["north"] and load_outcome(2) == "404 not_found"
+    expect bin_names() == ["north"] and refusal(anonymous().get("/loads/2")) == "404 not_found"
     expect holdings("north") == "1000.0 930.0 20.00"
   })
 }
@@ -1287,7 +1277,7 @@ test "a key stays used however late its repeat comes, and whatever the clock say
 test "a late repeat of a correction or a removal doesn't undo what came after it" {
   with_computers(() => {
     fill("north", ["20"])
-    wetter = figures("1000", "22", "mistyped")
+    wetter = correction_body("1000", "22", "mistyped")
     receipt = keyed("c-1").post("/loads/1/corrections", wetter)
     expect receipt.int_at("entry") == 2 and correct(1, "1000", "18").status() == 201
     _ = add_bin("pile")
@@ -1309,10 +1299,10 @@ fn expect_voided(reply: Reply, load: Int) {
 test "a voided load that's sent again under its key is refused, and is booked under a new one" {
   with_computers(() => {
     _ = add_bin("north")
-    set_factor("14")
+    set_terms("15", "14")
     ticket = send_truck("4711")
     expect ticket.int_at("entry") == 1 and ticket.json_at("dry_bushels") == "300.0"
-    set_factor("1.4")
+    set_terms("15", "1.4")
     _ = void(1)
     expect_voided(send_truck("4711"), 1)
     expect holdings("north") == "0.0 0.0 null"
@@ -1524,9 +1514,8 @@ test "on every route, a key is for one write, and any other value makes another"
 fn answer_to(write: Write, reply: Reply) -> Text {
   again = if reply.contains("x-already-done") { "again " } else { "" }
   answer = match write {
-    :deliver(_, _, _) | :withdraw(_, _) if reply.status() == 201 => outcome(reply)
-    :deliver(_, _, _) | :withdraw(_, _) => refusal_and_load(reply)
-    :correct(_, _, _, _) | :void(_, _) => correction_outcome(reply)
+    :deliver(_, _, _) | :withdraw(_, _) => outcome(reply, ticket_fields)
+    :correct(_, _, _, _) | :void(_, _) => outcome(reply, receipt_fields)
     else => status_or_refusal(reply)
   }
 
@@ -1599,7 +1588,7 @@ test "without HOSTS, another site's name reads no bins and books no truck" {
 }
 
 test "HOSTS adds its own names, and no others" {
-  scenarios.run(main, settings: ["HOSTS=scale.example"], () => {
+  with_settings(["HOSTS=scale.example"], () => {
     expect get_bins_at("scale.example").status() == 200
     expect get_bins_at("evil.example").status() == 421
   })
@@ -1636,7 +1625,7 @@ const other_names: List<Text> = [
 test "however the server is started, no route answers to a name that isn't its own" {
   listens = each("HOST=127.0.0.1", "HOST=0.0.0.0", "STET_BEHIND_PROXY=http")
   hosts: List<Str> = each([], ["HOSTS="], ["HOSTS=scale.example"])
-  scenarios.run(main, settings: hosts + [listens], () => {
+  with_settings(hosts + [listens], () => {
     _ = add_bin("pile")
     _ = add_bin("north")
     _ = send_truck("4711")
@@ -1661,7 +1650,7 @@ test "however the server is started, no route answers to a name that isn't its o
 
 test "a form on a page at another name can't write, even if that name is a local one" {
   settings: List<Str> = each([], ["HOSTS=scale.example"])
-  scenarios.run(main, settings: settings, () => {
+  with_settings(settings, () => {
     _ = add_bin("north")
     for origin in ["evil.example", "localhost:3000", "127.0.0.1:3000", "192.168.1.9"] {
       headers = "host: scalehouse:8080\r\norigin: http://{origin}"

@@ -63,7 +63,7 @@ fn Line.kind(self) -> Str {
 fn Line.bushels(self) -> List<Int> { [@wet, @shrink, @dry - (@wet - @shrink), @dry] }
 
 fn Line.figures(self) -> Text {
-  "{fixed(@moisture, 2)} {@bushels().map(it => fixed(it, 1)).join(" ")}"
+  "{fixed(@wet, 1)} {fixed(@moisture, 2)} {@bushels()[1..].map(it => fixed(it, 1)).join(" ")}"
 }
 
 // `readings` has the moisture of each delivery since the bin was last empty.

@@ -21,21 +21,21 @@ pub fn withdraw(bin: Str, wet: Str) -> Reply {
 }
 
 // A withdrawal's correction has no moisture.
-pub fn figures(wet: Str, moisture: Str, reason: Str) -> Text {
+pub fn correction_body(wet: Str, moisture: Str, reason: Str) -> Text {
   moisture_field = if moisture == "" { "" } else { "\"moisture\":{moisture}," }
   "\{\"wet_bushels\":{wet},{moisture_field}\"reason\":{json.quote(reason)}}"
 }
 
 pub fn correct(entry: Int, wet: Str, moisture: Str = "", reason: Str = "mistyped") -> Reply {
-  anonymous().post("/loads/{entry}/corrections", figures(wet, moisture, reason))
+  anonymous().post("/loads/{entry}/corrections", correction_body(wet, moisture, reason))
 }
 
 pub fn void(entry: Int, reason: Str = "mistyped") -> Reply {
   anonymous().post("/loads/{entry}/void", json.object().put("reason", reason).finish())
 }
 
-pub fn set_factor(factor: Str) {
-  terms = "\{\"standard_moisture\":15,\"shrink_factor\":{factor}}"
+pub fn set_terms(standard: Str, factor: Str) {
+  terms = "\{\"standard_moisture\":{standard},\"shrink_factor\":{factor}}"
   expect anonymous().put("/terms", terms).status() == 200
 }
 
@@ -70,18 +70,23 @@ pub fn expect_refusal(reply: Reply, why: Str, load: Int) {
   expect refusal(reply) == why and reply.text_at("message").starts_with("Load {load} ")
 }
 
-// A ticket's moisture, shrink, adjustment and dry bushels, or else why the load was refused.
-pub fn charge(reply: Reply) -> Text {
-  if reply.status() != 201 { return refusal(reply) }
-  fields: List<Text> = ["moisture", "shrink_bushels", "adjustment", "dry_bushels"]
+// These fields of a reply, as JSON and with spaces between them.
+pub fn values(reply: Reply, fields: [Text]) -> Text {
   fields.map(field => reply.json_at(field)).join(" ")
 }
 
-// A correction's changes to wet bushels, shrink, adjustment and dry bushels, or why it was refused.
+fn values_or_refusal(reply: Reply, fields: [Text]) -> Text {
+  if reply.status() == 201 { values(reply, fields) } else { refusal(reply) }
+}
+
+// What a ticket charges or credits, or else why the load was refused.
+pub fn charge(reply: Reply) -> Text {
+  values_or_refusal(reply, ["moisture", "shrink_bushels", "adjustment", "dry_bushels"])
+}
+
+// What a correction changed, or else why it was refused.
 pub fn changes(reply: Reply) -> Text {
-  if reply.status() != 201 { return refusal(reply) }
-  fields: List<Text> = ["wet_bushels", "shrink_bushels", "adjustment", "dry_bushels"]
-  fields.map(field => reply.json_at(field)).join(" ")
+  values_or_refusal(reply, ["wet_bushels", "shrink_bushels", "adjustment", "dry_bushels"])
 }
 
 pub fn expect_repeat(reply: Reply, first: Reply) {
@@ -89,10 +94,8 @@ pub fn expect_repeat(reply: Reply, first: Reply) {
   expect reply.header("x-already-done") == "1" and not first.contains("x-already-done")
 }
 
-// A bin's wet bushels, dry bushels and moisture.
 pub fn holdings(bin: Str) -> Text {
-  shown = anonymous().get("/bins/{bin}")
-  ["wet_bushels", "dry_bushels", "moisture"].map(field => shown.json_at(field)).join(" ")
+  values(anonymous().get("/bins/{bin}"), ["wet_bushels", "dry_bushels", "moisture"])
 }
 
 pub fn bin_names() -> List<Text> {
@@ -105,7 +108,7 @@ pub fn load_as(when: Str, entry: Int) -> Text {
   shown = anonymous().get("/loads/{entry}")
   if shown.json_at(when) == "null" { return "null" }
   fields: List<Text> = ["wet_bushels", "moisture", "shrink_bushels", "adjustment", "dry_bushels"]
-  fields.map(field => shown.json_at("{when}.{field}")).join(" ")
+  values(shown, fields.map(field => Text("{when}.{field}")))
 }
 
 // The rows of a downloaded sheet below its header, without any quotes.
