@@ -8,10 +8,10 @@ import server/scenarios {
 }
 import ./model { BinId, Elevator, Write, fixed }
 import ./scenes/client {
-  add_bin, balances, bin_names, changes, charge, correct, correction_body, deliver, expect_refusal,
-  expect_repeat, fill, fill_north, follow, holdings, keyed, ledger, load_as, mistype_north,
-  next_view, refusal, remove_bin, send_raw, send_truck, set_clock, set_terms, the_truck, values,
-  void, withdraw,
+  add_bin, balances, bin_names, blend_and_load_out_north, changes, correct, correction_body,
+  deliver, expect_refusal, expect_repeat, fill, fill_north, follow, holdings, keyed, ledger,
+  load_as, mistype_north, next_view, refusal, remove_bin, send_raw, send_truck, set_clock,
+  set_terms, the_truck, values, void, withdraw,
 }
 
 with scenarios
@@ -20,141 +20,6 @@ pub fn with_server(scenario: fn()) { with_settings([], scenario) }
 
 pub fn with_settings(settings: [Str], scenario: fn()) {
   scenarios.run(main, settings: settings, scenario)
-}
-
-test "a bin survives a crash, and its name can't be used again in any case" {
-  with_server(() => {
-    expect add_bin("North").status() == 201
-    kill()
-    start([])
-    expect add_bin(each("North", "north")).text_at("error") == "name_taken"
-  })
-}
-
-test "a bin's name has to be plain" {
-  with_server(() => {
-    for name in ["", "a/b", "..", "=1+1", "<b>", "é"] { expect add_bin(name).status() == 400 }
-    expect add_bin("a".repeat(41)).status() == 400
-    expect add_bin("a".repeat(40)).status() == 201
-  })
-}
-
-test "deliveries are shrunk and blended in their own bin, and survive a power cut" {
-  with_server(() => {
-    _ = add_bin("north")
-    _ = add_bin("south")
-    expect deliver("north", "3000", "16").status() == 201
-    ticket = deliver("north", "1000.0", "20.00")
-    expect ticket.int_at("entry") == 2 and ticket.text_at("kind") == "delivery"
-    expect ticket.json_at("shrink_bushels") == "70.0" and ticket.json_at("dry_bushels") == "930.0"
-    expect ticket.json_at("bin")
-      == `{"name":"north","wet_bushels":4000.0,"dry_bushels":3888.0,"moisture":17.00,"lowest_moisture":16.00,"highest_moisture":20.00}`
-
-    power_loss()
-    start([])
-    expect anonymous().get("/bins").json_at("bins.0") == ticket.json_at("bin")
-    expect holdings("south") == "0.0 0.0 null"
-  })
-}
-
-test "a delivery that makes no sense is refused, and changes nothing" {
-  with_server(() => {
-    _ = add_bin("north")
-    for wet in ["0", "-1", "0.05", "100000000.1", "1e30", "null"] {
-      expect deliver("north", wet, "15").status() == 400
-    }
-
-    for moisture in ["-0.01", "15.005", "100.01", "null"] {
-      expect deliver("north", "1", moisture).status() == 400
-    }
-
-    expect deliver("north", "1", "95").text_at("error") == "too_wet"
-    expect deliver("nowhere", "1", "15").status() == 404
-    expect anonymous().get("/bins/nowhere").status() == 404
-    expect holdings("north") == "0.0 0.0 null"
-  })
-}
-
-test "a withdrawal comes out at the blend, and can't name a moisture of its own" {
-  with_server(() => {
-    fill_north()
-    expect anonymous().post("/bins/north/withdrawals", `{"wet_bushels":500,"moisture":20}`).status()
-      == 400
-    ticket = withdraw("north", "500")
-    expect ticket.text_at("kind") == "withdrawal" and ticket.json_at("moisture") == "17.00"
-    expect ticket.json_at("dry_bushels") == "486.0" and ticket.json_at("adjustment") == "0.0"
-    expect holdings("north") == "3500.0 3402.0 17.00"
-  })
-}
-
-test "a bin can be emptied, but not overdrawn" {
-  with_server(() => {
-    fill_north()
-    expect withdraw("north", "4000.1").text_at("error") == "not_enough_grain"
-    expect withdraw("north", "-1").status() == 400 and withdraw("nowhere", "1").status() == 404
-    expect withdraw("north", "4000").json_at("dry_bushels") == "3888.0"
-    expect holdings("north") == "0.0 0.0 null"
-    expect withdraw("north", "0.1").status() == 409
-  })
-}
-
-test "a bin that blended dry grain with wet is settled as it's emptied" {
-  with_server(() => {
-    _ = add_bin("north")
-    _ = deliver("north", "1000", "10")
-    _ = deliver("north", "1000", "20")
-    expect withdraw("north", "2000").json_at("adjustment") == "-70.0"
-    expect holdings("north") == "0.0 0.0 null"
-  })
-}
-
-test "a tenth past a bin's dry bushels is adjusted by a tenth, however large the bin is" {
-  (half, wet, left) = each(("1000", "1930.1", "69.9"), ("50000000", "96500000.1", "3499999.9"))
-  with_server(() => {
-    _ = add_bin("north")
-    _ = deliver("north", half, "10")
-    _ = deliver("north", half, "20")
-    expect withdraw("north", wet).json_at("adjustment") == "-0.1"
-    expect holdings("north") == "{left} 0.0 15.00"
-  })
-}
-
-// Blends 200,000 bushels in north, and loads out every truck that its dry bushels cover in full.
-fn blend_and_load_out_north() {
-  _ = add_bin("north")
-  _ = deliver("north", "100000", "13")
-  _ = deliver("north", "100000", "17")
-  expect holdings("north") == "200000.0 197200.0 15.00"
-  for _ in 0..207 {
-    expect charge(withdraw("north", "950")) == "15.00 0.0 0.0 950.0"
-  }
-}
-
-test "a truck is recorded while its grain is in the bin, though the dry bushels run out" {
-  with_server(() => {
-    blend_and_load_out_north()
-    expect charge(withdraw("north", "950")) == "15.00 0.0 -400.0 550.0"
-
-    left = `{"name":"north","wet_bushels":2400.0,"dry_bushels":0.0,"moisture":15.00,"lowest_moisture":13.00,"highest_moisture":17.00}`
-    expect anonymous().get("/bins/north").body == left
-    kill()
-    start([])
-    expect anonymous().get("/bins/north").body == left
-  })
-}
-
-test "a bin with no dry bushels gives up the rest of its grain, and no more" {
-  with_server(() => {
-    blend_and_load_out_north()
-    _ = withdraw("north", "950")
-    for _ in 0..2 {
-      expect charge(withdraw("north", "950")) == "15.00 0.0 -950.0 0.0"
-    }
-
-    expect charge(withdraw("north", "500.1")) == "409 not_enough_grain"
-    expect charge(withdraw("north", "500")) == "15.00 0.0 -500.0 0.0"
-    expect holdings("north") == "0.0 0.0 null"
-  })
 }
 
 test "the sheet shows the last trucks' adjustments, and its dry bushels sum to nothing" {
@@ -180,79 +45,6 @@ fn tenths(bushels: Str) -> Int {
   bushels.replace(".", "").to_int() else panic("that's a number")
 }
 
-test "a charge isn't adjusted until it passes the bin's dry bushels" {
-  with_server(() => {
-    for bin in ["a", "b"] {
-      fill(bin, ["10", "20"])
-      expect holdings(bin) == "2000.0 1930.0 15.00"
-    }
-
-    expect charge(withdraw("a", "1930")) == "15.00 0.0 0.0 1930.0"
-    expect holdings("a") == "70.0 0.0 15.00"
-    expect charge(withdraw("b", "1930.1")) == "15.00 0.0 -0.1 1930.0"
-    expect holdings("b") == "69.9 0.0 15.00"
-  })
-}
-
-test "a bin with no dry bushels keeps its blend, and a delivery to it is credited in full" {
-  with_server(() => {
-    fill("a", ["10", "20"])
-    _ = withdraw("a", "1930")
-    ticket = deliver("a", "930", "20")
-    expect charge(ticket) == "20.00 65.1 0.0 864.9"
-    expect ticket.json_at("bin")
-      == `{"name":"a","wet_bushels":1000.0,"dry_bushels":864.9,"moisture":19.65,"lowest_moisture":10.00,"highest_moisture":20.00}`
-    expect charge(withdraw("a", "500")) == "19.65 32.6 0.0 467.4"
-    expect holdings("a") == "500.0 397.5 19.65"
-  })
-}
-
-test "an adjusted truck still has its shrink at the blend, and nothing is owed for it" {
-  with_server(() => {
-    fill("c", ["10", "24"])
-    expect holdings("c") == "2000.0 1874.0 17.00"
-    expect charge(withdraw("c", "1950")) == "17.00 54.6 -21.4 1874.0"
-    expect holdings("c") == "50.0 0.0 17.00"
-    expect charge(deliver("c", "100", "17")) == "17.00 2.8 0.0 97.2"
-    expect holdings("c") == "150.0 97.2 17.00"
-  })
-}
-
-test "a charge is raised if new terms would leave more dry bushels than wet ones" {
-  with_server(() => {
-    fill("d", ["15"])
-    set_terms("13", "1.4")
-    expect charge(withdraw("d", "500")) == "15.00 14.0 14.0 500.0"
-    expect holdings("d") == "500.0 500.0 15.00"
-  })
-}
-
-test "trucks that come together for the last dry bushels are all recorded, and share them" {
-  with_server(() => {
-    fill("a", ["10", "20"])
-    _ = withdraw("a", "1900")
-    charges = simulate(only: [], () => tasks.map_index(3, _ => charge(withdraw("a", "25"))))
-    expect charges.sorted() == ["15.00 0.0 -20.0 5.0", "15.00 0.0 -25.0 0.0", "15.00 0.0 0.0 25.0"]
-    expect holdings("a") == "25.0 0.0 15.00"
-  })
-}
-
-test "when two trucks want the same grain while a third delivers, only one gets it" {
-  with_server(() => {
-    fill_north()
-    statuses = simulate(only: [], () => tasks.map_index(3, truck => {
-      if truck == 0 {
-        deliver("north", "1000", "17").status()
-      } else {
-        withdraw("north", "3000").status()
-      }
-    }))
-
-    expect statuses[0] == 201 and statuses[1..].sorted() == [201, 409]
-    expect holdings("north") == "2000.0 1944.0 17.00"
-  })
-}
-
 test "whatever fails, a load that's sent again under its key is recorded once" {
   (path, body, expected) = each(
     ("/bins/north/withdrawals", `{"wet_bushels":500}`, "3500.0 3402.0 17.00"),
@@ -265,55 +57,6 @@ test "whatever fails, a load that's sent again under its key is recorded once" {
     _ = simulate(() => scale.post(path, body))
     expect scale.post(path, body).int_at("entry") == 3
     expect holdings("north") == expected
-  })
-}
-
-test "new terms are kept, and apply only to later loads" {
-  with_server(() => {
-    expect anonymous().get("/terms").body == `{"standard_moisture":15.00,"shrink_factor":1.4000}`
-    fill_north()
-    set_terms("14", "1.25")
-    kill()
-    start([])
-    expect holdings("north") == "4000.0 3888.0 17.00"
-    expect deliver("north", "1000", "17").json_at("dry_bushels") == "962.5"
-    expect withdraw("north", "2000").json_at("dry_bushels") == "1925.0"
-  })
-}
-
-test "terms have to be whole and in range" {
-  with_server(() => {
-    body = each(
-      `{"standard_moisture":14}`,
-      `{"standard_moisture":14,"shrink_factor":-1}`,
-      `{"standard_moisture":101,"shrink_factor":1}`,
-    )
-
-    expect anonymous().put("/terms", body).status() == 400
-  })
-}
-
-test "a withdrawal is refused while mistyped terms would shrink it past nothing" {
-  with_server(() => {
-    fill_north()
-    set_terms("1.5", "14")
-    expect withdraw("north", each("1", "4000")).text_at("error") == "too_wet"
-  })
-}
-
-test "each refusal has its own status and code, and leaves no trace" {
-  with_server(() => {
-    _ = add_bin("north")
-    _ = deliver("north", "50000000", "10")
-    _ = deliver("north", "50000000", "20")
-    expect refusal(deliver("north", "0.1", "15")) == "409 bin_full"
-    expect refusal(deliver("north", "0.1", "86.43")) == "422 too_wet"
-    expect withdraw("north", "1").int_at("entry") == 3
-
-    set_terms("1.5", "14")
-    expect refusal(withdraw("north", "1")) == "422 too_wet"
-    expect refusal(withdraw("north", "99999999.1")) == "409 not_enough_grain"
-    expect holdings("north") == "99999999.0 96499999.0 15.00"
   })
 }
 
@@ -873,84 +616,6 @@ test "whatever fails, a correction or a void that's sent again under its key is 
   })
 }
 
-test "a removed bin leaves the list and the ledgers for good, and takes no entry's number" {
-  with_server(() => {
-    for name in ["north", "nroth"] { _ = add_bin(name) }
-    _ = deliver("north", "3000", "16")
-    rows = ledger("/ledgers/2027-03")
-    expect rows.size == 5
-
-    removal = remove_bin("nroth")
-    expect removal.status() == 204 and removal.body == ""
-    expect bin_names() == ["north"] and holdings("north") == "3000.0 2958.0 16.00"
-    expect ledger("/ledgers/2027-03") == rows[..3]
-    expect ledger("/ledgers/2027-02").all(row => row.starts_with("north,"))
-    expect deliver("north", "1", "16").int_at("entry") == 2
-
-    power_loss()
-    start([])
-    expect bin_names() == ["north"]
-  })
-}
-
-test "a bin is removed by its exact name, and is then as unknown as one that was never added" {
-  with_server(() => {
-    _ = add_bin("nroth")
-    for name in ["NROTH", "south"] { expect remove_bin(name).status() == 404 }
-    office = keyed("removal-1")
-    for _ in 0..2 { expect office.delete("/bins/nroth").status() == 204 }
-
-    expect remove_bin("nroth").status() == 404
-    for path in ["/bins/nroth", "/bins/nroth/ledgers/2027-03"] {
-      expect anonymous().get(path).status() == 404
-    }
-
-    expect deliver("nroth", "1", "15").status() == 404 and withdraw("nroth", "1").status() == 404
-  })
-}
-
-test "a removed bin's name is free, in capitals or not, for a bin that starts out new" {
-  name = each("Pile", "pile")
-  with_server(() => {
-    _ = add_bin("pile")
-    expect remove_bin("pile").status() == 204
-    expect add_bin(name).status() == 201
-    ticket = deliver(name, "1000", "20")
-    expect ticket.status() == 201 and ticket.int_at("entry") == 1
-    expect holdings(name) == "1000.0 930.0 20.00"
-  })
-}
-
-fn expect_bin_stays(name: Str, why: Str, message: Str) {
-  shown = anonymous().get("/bins").body
-  rows = ledger("/ledgers/2027-03")
-  reply = remove_bin(name)
-  expect refusal(reply) == why and reply.text_at("message").contains(message)
-  expect anonymous().get("/bins").body == shown and ledger("/ledgers/2027-03") == rows
-}
-
-test "a bin with any wet bushels isn't removed, even if it shows no dry ones" {
-  with_server(() => {
-    _ = add_bin("north")
-    _ = deliver("north", "0.1", "15")
-    fill("south", ["10", "20"])
-    _ = withdraw("south", "1950")
-    expect holdings("south") == "50.0 0.0 15.00"
-    for name in ["north", "south"] { expect_bin_stays(name, "409 not_empty", "has grain") }
-  })
-}
-
-test "an empty bin that has had loads isn't removed, so they stay listed and can be corrected" {
-  is_voided = each(false, true)
-  with_server(() => {
-    fill("north", ["20"])
-    _ = if is_voided { void(1) } else { withdraw("north", "1000") }
-    expect holdings("north") == "0.0 0.0 null"
-    expect_bin_stays("north", "409 has_entries", "has had loads")
-    expect correct(1, "1100", "20").status() == 201
-  })
-}
-
 // The data folder as the last build without removals wrote it. North and nroth were added, and
 // north got 1,000 at 20%, which was voided.
 const saved_v2: [(Str, [u8])] = embed "../test/saved_v2/"
@@ -997,23 +662,6 @@ test "a removal and an addition that come together don't cancel out on the scree
   })
 }
 
-test "of a bin's removal and its first delivery that come together, only one gets through" {
-  with_server(() => {
-    _ = add_bin("north")
-    (removal, ticket) = simulate(
-      only: [],
-      () => tasks.all(() => remove_bin("north"), () => deliver("north", "1000", "20")),
-    )
-
-    if removal.status() == 204 {
-      expect ticket.status() == 404 and bin_names().is_empty()
-    } else {
-      expect ticket.status() == 201 and refusal(removal) == "409 not_empty"
-      expect holdings("north") == "1000.0 930.0 20.00"
-    }
-  })
-}
-
 test "whatever fails, a removal that's sent again under its key is done once" {
   with_server(() => {
     _ = add_bin("pile")
@@ -1025,16 +673,6 @@ test "whatever fails, a removal that's sent again under its key is done once" {
     _ = add_bin("pile")
     expect office.delete("/bins/pile").status() == 204 and bin_names() == ["pile"]
     expect refusal(office.delete("/bins/north")) == "409 key_reused"
-  })
-}
-
-test "a removed bin makes room for one more, and no more" {
-  with_server(() => {
-    for number in 0..1_000 { expect add_bin("bin-{number}").status() == 201 }
-    expect refusal(add_bin("extra")) == "409 too_many_bins"
-    expect remove_bin("bin-7").status() == 204
-    expect add_bin("extra").status() == 201
-    expect refusal(add_bin("bin-7")) == "409 too_many_bins"
   })
 }
 

@@ -157,3 +157,14 @@ pub fn mistype_north() {
   _ = withdraw("north", "500")
   expect holdings("north") == "3500.0 3458.0 12.05"
 }
+
+// Blends 200,000 bushels in north, and loads out every truck that its dry bushels cover in full.
+pub fn blend_and_load_out_north() {
+  _ = add_bin("north")
+  _ = deliver("north", "100000", "13")
+  _ = deliver("north", "100000", "17")
+  expect holdings("north") == "200000.0 197200.0 15.00"
+  for _ in 0..207 {
+    expect charge(withdraw("north", "950")) == "15.00 0.0 0.0 950.0"
+  }
+}
