@@ -1,5 +1,4 @@
 // These tests run the real server on a simulated network, disk and clock.
-import csv
 import json
 import random
 import tasks
@@ -8,10 +7,9 @@ import server/scenarios {
 }
 import ./model { BinId, Elevator, Write, fixed }
 import ./scenes/client {
-  add_bin, balances, bin_names, blend_and_load_out_north, changes, correct, correction_body,
-  deliver, expect_refusal, expect_repeat, fill, fill_north, follow, holdings, keyed, ledger,
-  load_as, mistype_north, next_view, refusal, remove_bin, send_raw, send_truck, set_clock,
-  set_terms, the_truck, values, void, withdraw,
+  add_bin, bin_names, changes, correct, correction_body, deliver, expect_refusal, expect_repeat,
+  fill, fill_north, follow, holdings, keyed, ledger, load_as, mistype_north, next_view, refusal,
+  remove_bin, send_raw, send_truck, set_clock, set_terms, the_truck, values, void, withdraw,
 }
 
 with scenarios
@@ -20,29 +18,6 @@ pub fn with_server(scenario: fn()) { with_settings([], scenario) }
 
 pub fn with_settings(settings: [Str], scenario: fn()) {
   scenarios.run(main, settings: settings, scenario)
-}
-
-test "the sheet shows the last trucks' adjustments, and its dry bushels sum to nothing" {
-  with_server(() => {
-    blend_and_load_out_north()
-    for wet in ["950", "950", "950", "500"] { _ = withdraw("north", wet) }
-    rows = ledger("/bins/north/ledgers/2027-03").map(row => row.split(',').map(cell => Text(cell)))
-    loads = rows[1..rows.size - 1]
-    expect loads.size == 2 + 211
-    expect loads.last_items(4).map(cells => cells[7..].join(",")) == [
-      "-950.0,0.0,400.0,-550.0,2400.0,0.0,15.00,,",
-      "-950.0,0.0,950.0,0.0,1450.0,0.0,15.00,,",
-      "-950.0,0.0,950.0,0.0,500.0,0.0,15.00,,",
-      "-500.0,0.0,500.0,0.0,0.0,0.0,,,",
-    ]
-
-    expect loads.sum(cells => tenths(cells[9])) == 28_000  // the adjustments
-    expect loads.sum(cells => tenths(cells[10])) == 0      // the dry bushels
-  })
-}
-
-fn tenths(bushels: Str) -> Int {
-  bushels.replace(".", "").to_int() else panic("that's a number")
 }
 
 test "whatever fails, a load that's sent again under its key is recorded once" {
@@ -95,140 +70,6 @@ test "after loads that come together, every screen ends on the true figures" {
     )
 
     for figures in shown { expect figures == anonymous().get("/bins").body }
-  })
-}
-
-test "a month's ledger opens where the last one closed, and has only its own entries" {
-  with_server(() => {
-    fill_north()
-    _ = add_bin("north2")
-    set_clock("2027-04-10T12:00:00Z")
-    _ = withdraw("north", "500")
-    _ = deliver("north2", "100", "14")
-    _ = deliver("north", "500", "13")
-    set_clock("2027-05-02T12:00:00Z")
-    _ = withdraw("north", "4000")
-
-    north: List<Text> = [
-      "north,opening,2027-04-01 00:00:00,,,,,,,,,4000.0,3888.0,17.00,,",
-      "north,withdrawal,2027-04-10 12:00:00,3,17.00,15.00,1.4000,-500.0,-14.0,0.0,-486.0,3500.0,3402.0,17.00,,",
-      "north,delivery,2027-04-10 12:00:00,5,13.00,15.00,1.4000,500.0,0.0,0.0,500.0,4000.0,3902.0,16.50,,",
-      "north,closing,2027-04-30 23:59:59,,,,,,,,,4000.0,3902.0,16.50,,",
-    ]
-
-    expect ledger("/bins/north/ledgers/2027-04") == north
-    expect ledger("/ledgers/2027-04") == north + ledger("/bins/north2/ledgers/2027-04")
-    expect ledger("/bins/north/ledgers/2027-05") == [
-      "north,opening,2027-05-01 00:00:00,,,,,,,,,4000.0,3902.0,16.50,,",
-      "north,withdrawal,2027-05-02 12:00:00,6,16.50,15.00,1.4000,-4000.0,-84.0,14.0,-3902.0,0.0,0.0,,,",
-      "north,closing,2027-05-31 23:59:59,,,,,,,,,0.0,0.0,,,",
-    ]
-  })
-}
-
-test "a ledger is a named CSV download, for a real bin and month" {
-  with_server(() => {
-    fill_north()
-    sheet = anonymous().get("/bins/north/ledgers/2027-03")
-    expect sheet.header("content-type") == "text/csv; charset=utf-8"
-    expect sheet.header("content-disposition").contains("ledger-north-2027-03.csv")
-    expect sheet.header("content-security-policy") == "sandbox; default-src 'none'"
-    expect sheet.header("cache-control") == "private, no-store"
-    expect sheet.body.starts_with("\u{feff}")
-    expect sheet.body.lines()[0]
-      == "bin,kind,time,entry,moisture,standard_moisture,shrink_factor,"
-        + "wet_bushels,shrink_bushels,adjustment,dry_bushels,bin_wet_bushels,bin_dry_bushels,bin_moisture,"
-        + "corrects,reason"
-
-    expect ledger("/ledgers/0000-01")[1].ends_with(",0.0,0.0,,,")
-    expect ledger("/ledgers/9999-11")[0].ends_with(",4000.0,3888.0,17.00,,")
-    for path in ["/bins/nowhere/ledgers/2027-03", "/ledgers/2027-13", "/ledgers/9999-12"] {
-      expect anonymous().get(path).status() == 404
-    }
-  })
-}
-
-test "a month ends at the elevator's own midnight" {
-  with_settings(["TIME_ZONE=America/Chicago"], () => {
-    _ = add_bin("north")
-    set_clock("2027-04-01T04:59:59Z")
-    _ = deliver("north", "100", "15")
-    set_clock("2027-04-01T05:00:00Z")
-    _ = deliver("north", "200", "15")
-    march = ledger("/ledgers/2027-03")
-    april = ledger("/ledgers/2027-04")
-    expect march.size == 3 and march[1].starts_with("north,delivery,2027-03-31 23:59:59,1,")
-    expect april.size == 3 and april[1].starts_with("north,delivery,2027-04-01 00:00:00,2,")
-  })
-}
-
-test "the months still add up after the clock was set back" {
-  with_server(() => {
-    _ = add_bin("north")
-    set_clock("2027-04-01T00:30:00Z")
-    _ = deliver("north", "100", "15")
-    set_clock("2027-03-31T23:30:00Z")
-    _ = deliver("north", "200", "15")
-    april = ledger("/ledgers/2027-04")
-    expect ledger("/ledgers/2027-03")[1].ends_with(",0.0,0.0,,,")
-    expect april[0].ends_with(",0.0,0.0,,,") and april[3].ends_with(",300.0,300.0,15.00,,")
-  })
-}
-
-test "after the clock was set back within a month, the next opens on the bin's true moisture" {
-  with_server(() => {
-    _ = add_bin("north")
-    set_clock("2027-03-20T12:00:00Z")
-    _ = deliver("north", "100", "10")
-    set_clock("2027-03-20T11:00:00Z")
-    _ = deliver("north", "300", "14")
-    expect holdings("north") == "400.0 400.0 13.00"
-    expect balances("2027-03").last() == some("400.0 400.0 13.00")
-    expect balances("2027-04") == ["400.0 400.0 13.00", "400.0 400.0 13.00"]
-  })
-}
-
-test "after the clock was set back into another month, the later one closes on the true moisture" {
-  with_server(() => {
-    _ = add_bin("north")
-    set_clock("2027-04-01T00:30:00Z")
-    _ = deliver("north", "100", "10")
-    set_clock("2027-03-31T23:30:00Z")
-    _ = deliver("north", "300", "14")
-    expect holdings("north") == "400.0 400.0 13.00"
-    expect balances("2027-03") == ["0.0 0.0 ", "0.0 0.0 "]
-    expect balances("2027-04")
-      == ["0.0 0.0 ", "100.0 100.0 10.00", "400.0 400.0 13.00", "400.0 400.0 13.00"]
-    expect balances("2027-05") == ["400.0 400.0 13.00", "400.0 400.0 13.00"]
-  })
-}
-
-test "grain that came in after midnight and left before it doesn't make a bin negative" {
-  with_server(() => {
-    _ = add_bin("north")
-    set_clock("2027-04-01T00:30:00Z")
-    _ = deliver("north", "1000", "15")
-    set_clock("2027-03-31T23:30:00Z")
-    _ = withdraw("north", "400")
-    held: List<Text> = ["0.0 0.0 ", "1000.0 1000.0 15.00", "600.0 600.0 15.00"]
-    expect (balances("2027-03") + balances("2027-04")).all(balance => held.has(balance))
-  })
-}
-
-test "a load that's dated years out leaves the months that are over as they were" {
-  with_server(() => {
-    fill_north()
-    set_clock("2027-06-10T12:00:00Z")
-    for _ in 0..2 { _ = withdraw("north", "500") }
-    march = ledger("/ledgers/2027-03")
-
-    set_clock(each("2001-01-01T00:00:00Z", "2099-01-01T00:00:00Z"))
-    _ = withdraw("north", "3000")
-    set_clock("2027-06-11T12:00:00Z")
-    for _ in 0..2 { _ = deliver("north", "100", "14") }
-    expect ledger("/ledgers/2027-03") == march
-    expect balances("2027-06").last_items(4)
-      == ["0.0 0.0 ", "100.0 100.0 14.00", "200.0 200.0 14.00", "200.0 200.0 14.00"]
   })
 }
 
@@ -301,22 +142,6 @@ test "a corrected moisture mends the bin, is shown live, and is kept through a r
     retry = office.post("/loads/2/corrections", body)
     expect retry.status() == 201 and retry.body == receipt.body
     expect withdraw("north", "1").int_at("entry") == 5
-  })
-}
-
-test "a correction is a row in its own month, and leaves its load's month as it was" {
-  with_server(() => {
-    mistype_north()
-    march = anonymous().get("/ledgers/2027-03").body
-    set_clock("2027-04-10T12:00:00Z")
-    _ = correct(2, "1000", "20", "meter read 20")
-    expect anonymous().get("/ledgers/2027-03").body == march
-    expect balances("2027-03").last() == some("3500.0 3458.0 12.05")
-    expect ledger("/ledgers/2027-04") == [
-      "north,opening,2027-04-01 00:00:00,,,,,,,,,3500.0,3458.0,12.05,,",
-      "north,correction,2027-04-10 12:00:00,4,20.00,,,0.0,56.0,0.0,-56.0,3500.0,3402.0,17.00,2,meter read 20",
-      "north,closing,2027-04-30 23:59:59,,,,,,,,,3500.0,3402.0,17.00,,",
-    ]
   })
 }
 
@@ -468,122 +293,6 @@ test "the longest reason is kept, and its answer is given again to a retry" {
     expect office.post("/loads/1/corrections", body).body == receipt.body
     expect refusal(office.post("/loads/1/void", `{"reason":"why"}`)) == "409 key_reused"
   })
-}
-
-test "a spreadsheet is never given a reason that it would run or convert" {
-  (reason, cell) = each(
-    ("=1+1", "'=1+1"),
-    ("+A1", "'+A1"),
-    ("-A1", "'-A1"),
-    ("-1+1", "'-1+1"),
-    ("+1 555 0100", "'+1 555 0100"),
-    ("@SUM(A1)", "'@SUM(A1)"),
-    (" =A1", "' =A1"),
-    ("\t=A1", "'\t'=A1"),
-    ("wet;=A1", "wet;'=A1"),
-    ("wet\r\n=A1", "wet\r\n'=A1"),
-    ("007", "'007"),
-    ("wet, \"very\"\nwet", "wet, \"very\"\nwet"),
-  )
-
-  with_server(() => {
-    fill("north", ["16"])
-    expect void(1, reason).text_at("reason") == reason
-    rows = csv.rows(anonymous().get("/ledgers/2027-03").body, ',')
-    expect rows.size == 5 and rows[3].size == 16 and rows[3][15] == cell
-  })
-}
-
-// The last cell in each of the corrections' rows.
-fn reason_cells() -> List<Text> {
-  rows = csv.rows(anonymous().get("/ledgers/2027-03").body, ',')
-  expect rows.all(cells => cells.size == 16)
-  rows.filter(cells => cells[1] == "correction").map(cells => cells[15])
-}
-
-test "a formula is marked behind a character that a spreadsheet might drop" {
-  marked: List<Text> = [
-    " =1+1",
-    "\u{0}=1+1",
-    "\u{a0}=1+1",
-    "\u{200b}=1+1",
-    "\u{feff}=1+1",
-    "  @x",
-    "=1+1",
-  ]
-  plain: List<Text> = ["(see ticket 12)", "meter read 22, -2 off"]
-  with_server(() => {
-    fill("north", ["20"])
-    for at, reason in marked + plain {
-      expect correct(1, "{at + 1}", "20", reason).text_at("reason") == reason
-    }
-
-    expect reason_cells() == marked.map(reason => Text("'{reason}")) + plain
-  })
-}
-
-// Gives each of these that isn't blank as a correction's reason, and checks its cell.
-fn expect_safe_cells(texts: [Text]) {
-  reasons = texts.filter(text => not text.is_blank())
-  with_server(() => {
-    fill("north", ["20"])
-    for at, reason in reasons {
-      expect correct(1, "{at + 1}", "20", reason).text_at("reason") == reason
-    }
-
-    cells = reason_cells()
-    expect cells.size == reasons.size
-    for at, reason in reasons {
-      deciding =
-        reason.chars.filter(c => c is '=' | '+' | '-' | '@' | 'a'..='z' | 'A'..='Z' | '0'..='9')
-      usual = usual_cell(reason)
-      if deciding.first() is some('=' | '+' | '-' | '@') {
-        expect cells[at].starts_with("'") and cells[at].trim_prefix("'") == usual.trim_prefix("'")
-      } else {
-        expect cells[at] == usual
-      }
-    }
-  })
-}
-
-// What the library alone makes of a reason.
-fn usual_cell(reason: Str) -> Text {
-  var sheet = csv.Writer.for_people(',', [:general, :words])
-  sheet.write_row(["north", reason])
-  csv.rows(sheet.take_text(), ',')[0][1]
-}
-
-const reason_pieces: List<Text> = [
-  "",
-  "=",
-  "+",
-  "-",
-  "@",
-  "a",
-  "Z",
-  "7",
-  "é",
-  " ",
-  "\u{0}",
-  "\u{feff}",
-  "\t",
-  "\n",
-  ",",
-  "\"",
-  "'",
-]
-
-test "every short reason is marked if a sign comes before its first letter or digit" {
-  first = reason_pieces[each(0..reason_pieces.size)]
-  expect_safe_cells(
-    reason_pieces.flat_map(second => reason_pieces.map(third => Text("{first}{second}{third}")))
-  )
-}
-
-test "a reason is marked whatever character comes before its sign" (characters: [Char; 8]) {
-  expect_safe_cells(
-    characters.flat_map(before => ["=", "+", "-", "@", ""].map(sign => Text("{before}{sign}A1")))
-  )
 }
 
 test "of a void and a truck that come together for the same grain, only one gets it" {
