@@ -94,6 +94,10 @@ pub fn expect_repeat(reply: Reply, first: Reply) {
   expect reply.header("x-already-done") == "1" and not first.contains("x-already-done")
 }
 
+pub fn expect_reused(reply: Reply) {
+  expect refusal(reply) == "409 key_reused" and reply.header("x-key-conflict") == "key_reused"
+}
+
 pub fn holdings(bin: Str) -> Text {
   values(anonymous().get("/bins/{bin}"), ["wet_bushels", "dry_bushels", "moisture"])
 }
