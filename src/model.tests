@@ -1,4 +1,4 @@
-// A slow, plain elevator for main.tests to compare the server with. It's written from SPEC.md,
+// A slow, plain elevator for the scenes to compare the server with. It's written from SPEC.md,
 // NOTES.md and README.md, and imports none of the server's code, so that a slip can't be in both.
 //
 // It keeps a list of the loads as they stand, and works out each figure from the start of that
@@ -118,23 +118,31 @@ fn total(lines: [Line], bin: BinId, column: Int) -> Int {
 // An entry's row in a sheet, and the cells of the balance in it.
 data Row { bin: BinId, time: Time, cells: Text, balance: Text }
 
-// A request to any route that writes. A withdrawal's correction has no moisture.
+// The ranges that writes are generated in. The wettest loads are too wet for the steepest factors.
+pub const largest_truck = 20_000
+
+pub type Truckload = Int where 1 <= it <= largest_truck
+pub type Reading = Int where 0 <= it <= 4_000
+pub type Factor = Int where 0 <= it <= 50_000
+
+// A request to any route that writes. A withdrawal may take a whole bin, and its correction has no
+// moisture.
 pub type Write =
-  | deliver(bin: BinId, wet: Int, moisture: Int)
+  | deliver(bin: BinId, wet: Truckload, moisture: Reading)
   | withdraw(bin: BinId, wet: Int)
-  | correct(entry: Int, wet: Int, moisture: Int?, reason: Text)
+  | correct(entry: Int, wet: Truckload, moisture: Reading?, reason: Text)
   | void(entry: Int, reason: Text)
   | add_bin(BinId)
   | remove_bin(BinId)
-  | set_terms(standard: Int, factor: Int)
+  | set_terms(standard: Reading, factor: Factor)
 
 // A write that was done under a key, what it was answered, and the last entry as of then.
 data Done { key: Text, write: Write, answer: Text, entry: Int }
 
 pub type Elevator {
   pub time: Time = :mid_march,
-  pub standard: Int = 1500,
-  pub factor: Int = 14_000,
+  standard: Int = 1500,
+  factor: Int = 14_000,
   removed: List<BinId> = [],
   recorded: List<Line> = [],  // as first ticketed
   lines: List<Line> = [],     // as they stand, without those that are voided
@@ -148,28 +156,22 @@ pub fn Elevator.entries(self) -> Int { @rows.size }
 
 pub fn Elevator.bins(self) -> List<BinId> { BinId.all.filter(bin => not @removed.has(bin)) }
 
-// This and `remove` return the status, and then any refusal's code.
-pub fn Elevator.add(edit self, bin: BinId) -> Text {
+// This and `remove` return the status, and then the body or the refusal's code.
+fn Elevator.add(edit self, bin: BinId) -> Text {
   if not @removed.has(bin) { return "409 name_taken" }
   @removed.retain(other => other != bin)
-  "201"
+  "201 {@view(bin)}"
 }
 
-pub fn Elevator.remove(edit self, bin: BinId) -> Text {
+fn Elevator.remove(edit self, bin: BinId) -> Text {
   if @removed.has(bin) { return "404 not_found" }
   if @held(bin).wet > 0 { return "409 not_empty" }
   if @rows.any(row => row.bin == bin) { return "409 has_entries" }
   @removed.push(bin)
-  "204"
+  "204 "
 }
 
-// This and `withdraw` return the status, and then the ticket's figures or the refusal's code.
-pub fn Elevator.deliver(edit self, bin: BinId, wet: Int, moisture: Int) -> Text {
-  @book(bin, 1, wet, moisture)
-}
-
-pub fn Elevator.withdraw(edit self, bin: BinId, wet: Int) -> Text { @book(bin, -1, wet, 0) }
-
+// Returns the status, and then the ticket's figures or the refusal's code.
 fn Elevator.book(edit self, bin: BinId, sign: Int, wet: Int, moisture: Int) -> Text {
   if @removed.has(bin) { return "404 not_found" }
   entry = @rows.size + 1
@@ -196,7 +198,7 @@ pub fn Elevator.is_withdrawal(self, entry: Int) -> Bool {
 
 // Gives a load these wet bushels and this moisture, which a withdrawal ignores, or voids it if
 // there are none. Returns the status, and then the changes, or the refusal's code and its load.
-pub fn Elevator.correct(edit self, entry: Int, right: (Int, Int)?, reason: Str) -> Text {
+fn Elevator.correct(edit self, entry: Int, right: (Int, Int)?, reason: Str) -> Text {
   first = copy @recorded.first_where(line => line.entry == entry) else return "404 not_found"
   is_unchanged = match (right, @lines.first_where(line => line.entry == entry)) {
     (some((wet, moisture)), some(now)) =>
@@ -224,8 +226,8 @@ pub fn Elevator.correct(edit self, entry: Int, right: (Int, Int)?, reason: Str) 
 
 fn Elevator.carry_out(edit self, write: Write) -> Text {
   match write {
-    :deliver(bin, wet, moisture) => @deliver(bin, wet, moisture)
-    :withdraw(bin, wet) => @withdraw(bin, wet)
+    :deliver(bin, wet, moisture) => @book(bin, 1, wet, moisture)
+    :withdraw(bin, wet) => @book(bin, -1, wet, 0)
     :correct(entry, wet, moisture, reason) => {
       is_load = @recorded.any(line => line.entry == entry)
       if is_load and @is_withdrawal(entry) != (moisture is none) { return "400 bad_request" }
@@ -237,13 +239,14 @@ fn Elevator.carry_out(edit self, write: Write) -> Text {
     :set_terms(standard, factor) => {
       @standard = standard
       @factor = factor
-      "200"
+      "200 \{\"standard_moisture\":{fixed(standard, 2)},\"shrink_factor\":{fixed(factor, 4)}}"
     }
   }
 }
 
 // Neither the time nor the sender has any say. A repeat's answer has "again" before it.
-pub fn Elevator.send(edit self, key: Str, write: Write) -> Text {
+pub fn Elevator.send(edit self, sent_key: Text?, write: Write) -> Text {
+  key = sent_key else return @carry_out(write)
   if @done.first_where(done => done.key == key) is some(first) {
     if first.write != write { return "409 key_reused" }
     is_load = write is :deliver(_, _, _) | :withdraw(_, _)

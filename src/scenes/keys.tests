@@ -1,12 +1,16 @@
 // Writes that are sent under idempotency keys.
 import tasks
-import server/scenarios { Reply, anonymous, day, power_loss, set_disk_fault, start, wait }
+import server/scenarios {
+  Reply, anonymous, checkpoint, day, power_loss, set_disk_fault, start, wait,
+}
 import ../main { with_computers, with_server }
+import ../model { Write }
 import ./client {
   add_bin, bin_names, correct, correction_body, expect_refusal, expect_repeat, expect_reused, fill,
   fill_north, holdings, keyed, mistype_north, refusal, send_raw, send_truck, set_clock, set_terms,
-  the_truck, void,
+  the_truck, void, withdraw,
 }
+import ./driver { sample_writes, send }
 
 with scenarios
 
@@ -26,6 +30,28 @@ test "a ticket is booked once, whichever computer sends it and however it's writ
     expect_reused(keyed("4711", 3).post("/bins", `{"name":"south"}`))
     expect bin_names() == ["north"] and refusal(anonymous().get("/loads/2")) == "404 not_found"
     expect holdings("north") == "1000.0 930.0 20.00"
+  })
+}
+
+test "on every route, a key is for one write, and any other value makes another" {
+  write = sample_writes[each(0..sample_writes.size)]
+  with_computers(() => {
+    fill("north", ["16", "16"])
+    _ = withdraw("north", "1")
+    fill("north2", ["16"])
+    if write is :remove_bin(bin) { _ = add_bin(bin.name) }
+    first = send(keyed("4711"), write, false)
+    expect first.status() < 300
+
+    since = checkpoint()
+    shown = [anonymous().get("/ledgers/2027-03").body, anonymous().get("/terms").body]
+    for other in sample_writes + [Write.add_bin(:north), Write.remove_bin(:north)] {
+      reply = send(keyed("4711", 2), other, true)
+      if other == write { expect_repeat(reply, first) } else { expect_reused(reply) }
+    }
+
+    expect [anonymous().get("/ledgers/2027-03").body, anonymous().get("/terms").body] == shown
+    expect not since.was_logged("terms set")
   })
 }
 
