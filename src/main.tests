@@ -1,7 +1,7 @@
 // How a scene starts the real server, on a simulated network, disk and clock, and the scenes of its
 // settings. The other scenes are in src/scenes, by subject.
-import server/scenarios { Reply, anonymous }
-import ./scenes/client { add_bin, holdings, send_raw, send_truck, the_truck }
+import server/scenarios { Reply, anonymous, set_disk_fault, start }
+import ./scenes/client { add_bin, deliver, holdings, send_raw, send_truck, the_truck }
 
 with scenarios
 
@@ -19,6 +19,31 @@ pub fn with_saved(folder: [(Str, [u8])], scenario: fn()) {
 
 // The server takes each client's address from a header, as it would from a proxy.
 pub fn with_computers(scenario: fn()) { with_settings(["STET_BEHIND_PROXY=http"], scenario) }
+
+// A scene starts with an empty data/, so this looks for a folder by another name.
+fn has_data_folder() -> Bool {
+  scenarios.main_host().edit_disk(disk => disk.folders.has("ledger"))
+}
+
+test "a misspelled time zone stops the server before it makes a data folder" {
+  scenarios.run(main, autostart: false, () => {
+    ended = scenarios.run_command("DATA=ledger TIME_ZONE=America/Chicgo")
+    expect ended.exit_code == 2 and ended.stderr.contains("TIME_ZONE")
+    expect not has_data_folder()
+
+    start(["DATA=ledger", "TIME_ZONE=America/Chicago"])
+    expect has_data_folder()
+  })
+}
+
+test "the server says that it's up even while nothing can be saved" {
+  with_server(() => {
+    _ = add_bin("north")
+    set_disk_fault(:full)
+    expect deliver("north", "1000", "20").status() == 507
+    expect anonymous().get("/healthz").status() == 200
+  })
+}
 
 fn get_bins_at(host: Str) -> Reply { send_raw("GET /bins", "host: {host}") }
 
@@ -44,6 +69,15 @@ test "HOSTS adds its own names, and no others" {
   with_settings(["HOSTS=scale.example"], () => {
     expect get_bins_at("scale.example").status() == 200
     expect get_bins_at("evil.example").status() == 421
+  })
+}
+
+test "a final dot doesn't count, digits and dots are an address, and HOSTS=* lists every name" {
+  with_server(() => {
+    for host in ["scalehouse.", "1.2.3"] { expect get_bins_at(host).status() == 200 }
+    expect get_bins_at("evil.example.").status() == 421
+    start(["HOSTS=*"])
+    expect get_bins_at("evil.example").status() == 200
   })
 }
 

@@ -112,3 +112,18 @@ test "trucks that come together for the last dry bushels are all recorded, and s
     expect holdings("a") == "25.0 0.0 15.00"
   })
 }
+
+test "a bin that's never emptied goes on losing dry bushels as dry and wet grain blend" {
+  set_time_limit(120s)
+  with_server(() => {
+    _ = add_bin("north")
+    _ = deliver("north", "50000", "15")
+    for round in 1..=500 {
+      for moisture in ["13", "17"] { _ = deliver("north", "1000", moisture) }
+      expect charge(withdraw("north", "2000")) == "15.00 0.0 0.0 2000.0"
+      if round == 1 { expect holdings("north") == "50000.0 49972.0 15.00" }
+    }
+
+    expect holdings("north") == "50000.0 36000.0 15.00"
+  })
+}

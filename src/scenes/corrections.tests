@@ -3,8 +3,8 @@ import tasks
 import server/scenarios { anonymous, power_loss, start }
 import ../main { with_server }
 import ./client {
-  changes, correct, correction_body, deliver, expect_refusal, fill, holdings, keyed, ledger,
-  load_as, mistype_north, next_view, set_terms, values, void, withdraw,
+  add_bin, changes, correct, correction_body, deliver, expect_refusal, fill, holdings, keyed,
+  ledger, load_as, mistype_north, next_view, set_terms, values, void, withdraw,
 }
 
 with scenarios
@@ -175,6 +175,13 @@ test "a correction that makes no sense is refused, and changes nothing" {
 
     expect anonymous().get("/loads/first").status() == 404
     expect withdraw("north", "3500").int_at("entry") == 4
+  })
+}
+
+test "a body that no load could take is refused before the load is looked up" {
+  with_server(() => {
+    _ = add_bin("north")
+    expect correct(99, "0", "20").status() == 400 and correct(99, "1", "20").status() == 404
   })
 }
 

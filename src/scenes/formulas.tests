@@ -2,9 +2,17 @@
 import csv
 import server/scenarios { anonymous }
 import ../main { with_server }
-import ./client { correct, fill, void }
+import ./client { add_bin, correct, fill, ledger, void }
 
 with scenarios
+
+test "a bin's name is answered as it was sent, and marked if it's like a number or a formula" {
+  (name, cell) = each(("007", "'007"), ("1-2", "'1-2"), ("-A1", "'-A1"), ("Dec27", "Dec27"))
+  with_server(() => {
+    expect add_bin(name).text_at("name") == name
+    expect ledger("/ledgers/2027-03").map(row => Text(row.cut(',').0)) == [cell, cell]
+  })
+}
 
 test "a spreadsheet is never given a reason that it would run or convert" {
   (reason, cell) = each(

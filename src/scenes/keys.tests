@@ -90,6 +90,35 @@ test "a key can be any text of any length, but can't be empty or sent twice" {
   })
 }
 
+test "a key is compared exactly and before the bin is looked up, and a query string is ignored" {
+  with_server(() => {
+    _ = add_bin("north")
+    ticket = send_truck("7")
+    expect ticket.int_at("entry") == 1 and send_truck("07").int_at("entry") == 2
+    expect_repeat(keyed("7").post("/bins/north/deliveries?scale=east", the_truck), ticket)
+    expect_reused(keyed("7").post("/bins/nowhere/deliveries", the_truck))
+
+    not_utf8 = concat([
+      "POST /bins/north/deliveries HTTP/1.1\r\nhost: localhost\r\nidempotency-key: ",
+      [u8(0xff)],
+      "\r\ncontent-type: application/json\r\ncontent-length: {the_truck.size}\r\n\r\n{the_truck}",
+    ])
+
+    reply = scenarios.write_bytes("raw", not_utf8, 2s).body
+    expect reply.starts_with("HTTP/1.1 400 ") and reply.contains(`"error":"odd_key"`)
+    expect holdings("north") == "2000.0 1860.0 20.00"
+  })
+}
+
+test "a removal's body is ignored, so it doesn't make the request a different one" {
+  with_server(() => {
+    _ = add_bin("north")
+    removal = keyed("r-1").call("DELETE", "/bins/north", `{"name":"south"}`)
+    expect removal.status() == 204 and bin_names().is_empty()
+    expect_repeat(keyed("r-1").delete("/bins/north"), removal)
+  })
+}
+
 test "the longest reason is kept, and its answer is given again to a retry" {
   reason = each("a", "🌽", "\u{1}", "\"", "<").repeat(200)
   with_server(() => {
@@ -137,6 +166,23 @@ test "a late repeat of a correction or a removal doesn't undo what came after it
     expect_repeat(keyed("c-1", 2).post("/loads/1/corrections", wetter), receipt)
     expect_repeat(keyed("r-1", 2).delete("/bins/pile"), removal)
     expect holdings("north") == "1000.0 958.0 18.00" and bin_names() == ["north", "pile"]
+  })
+}
+
+test "a correction's or a void's repeat gets its first answer, whatever has become of the load" {
+  with_server(() => {
+    fill("north", ["20"])
+    (wetter, why) = (correction_body("1000", "22", "mistyped"), `{"reason":"wrong bin"}`)
+    corrected = keyed("c-1").post("/loads/1/corrections", wetter)
+    voided = keyed("v-1").post("/loads/1/void", why)
+    expect corrected.status() == 201 and corrected.int_at("entry") == 2
+    expect voided.status() == 201 and voided.int_at("entry") == 3
+    expect_repeat(keyed("c-1").post("/loads/1/corrections", wetter), corrected)
+    expect holdings("north") == "0.0 0.0 null"
+
+    _ = correct(1, "1000", "18")
+    expect_repeat(keyed("v-1").post("/loads/1/void", why), voided)
+    expect holdings("north") == "1000.0 958.0 18.00"
   })
 }
 

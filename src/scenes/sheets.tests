@@ -1,5 +1,6 @@
 // What a month's sheet shows, and which month each entry goes in.
-import server/scenarios { anonymous }
+import csv
+import server/scenarios { anonymous, start }
 import ../main { with_server, with_settings }
 import ./client {
   add_bin, balances, blend_and_load_out_north, correct, deliver, fill_north, holdings, ledger,
@@ -27,6 +28,13 @@ test "a ledger is a named CSV download, for a real bin and month" {
     for path in ["/bins/nowhere/ledgers/2027-03", "/ledgers/2027-13", "/ledgers/9999-12"] {
       expect anonymous().get(path).status() == 404
     }
+  })
+}
+
+test "with no bins, a sheet has its header and no rows" {
+  with_server(() => {
+    rows = csv.rows(anonymous().get("/ledgers/2027-03").body, ',')
+    expect rows.size == 1 and rows[0][..3].join(",") == "bin,kind,time"
   })
 }
 
@@ -108,6 +116,20 @@ test "a month ends at the elevator's own midnight" {
     april = ledger("/ledgers/2027-04")
     expect march.size == 3 and march[1].starts_with("north,delivery,2027-03-31 23:59:59,1,")
     expect april.size == 3 and april[1].starts_with("north,delivery,2027-04-01 00:00:00,2,")
+  })
+}
+
+test "a new time zone moves a load to the month that it's in there" {
+  with_server(() => {
+    _ = add_bin("north")
+    set_clock("2027-04-01T03:00:00Z")
+    _ = deliver("north", "1000", "20")
+    expect ledger("/ledgers/2027-04")[1].starts_with("north,delivery,2027-04-01 03:00:00,1,")
+    expect balances("2027-03") == ["0.0 0.0 ", "0.0 0.0 "]
+
+    start(["TIME_ZONE=America/Chicago"])
+    expect ledger("/ledgers/2027-03")[1].starts_with("north,delivery,2027-03-31 22:00:00,1,")
+    expect balances("2027-04") == ["1000.0 930.0 20.00", "1000.0 930.0 20.00"]
   })
 }
 
