@@ -96,6 +96,7 @@ pub fn expect_repeat(reply: Reply, first: Reply) {
 
 pub fn expect_reused(reply: Reply) {
   expect refusal(reply) == "409 key_reused" and reply.header("x-key-conflict") == "key_reused"
+  expect reply.header("cache-control") == "no-store"
 }
 
 pub fn holdings(bin: Str) -> Text {

@@ -2,7 +2,7 @@
 import csv
 import server/scenarios { anonymous }
 import ../main { with_server }
-import ./client { add_bin, correct, fill, ledger, void }
+import ./client { add_bin, correct, deliver, fill, ledger, set_clock, void }
 
 with scenarios
 
@@ -128,4 +128,31 @@ test "a reason is marked whatever character comes before its sign" (characters: 
   expect_safe_cells(
     characters.flat_map(before => ["=", "+", "-", "@", ""].map(sign => Text("{before}{sign}A1")))
   )
+}
+
+// The other tests read the cells back, so they wouldn't notice a change to the quotes.
+test "a row with marks is written just so, whichever of them it needs" {
+  (reason, row) = each(
+    (
+      "=1+1",
+      `"'-A1","void","2027-03-10 12:00:00","2","","","","-1.0","0.0","0.0","-1.0","0.0","0.0","","1","'=1+1"`,
+    ),
+    (
+      "wet;=A1",
+      `"'-A1","void","2027-03-10 12:00:00","2","","","","-1.0","0.0","0.0","-1.0","0.0","0.0","","1","wet;'=A1"`,
+    ),
+    (" =1+1", `'-A1,void,2027-03-10 12:00:00,2,,,,-1.0,0.0,0.0,-1.0,0.0,0.0,,1,' =1+1`),
+    (
+      `(=1);=2, "b"`,
+      `'-A1,void,2027-03-10 12:00:00,2,,,,-1.0,0.0,0.0,-1.0,0.0,0.0,,1,"'(=1);'=2, ""b"""`,
+    ),
+  )
+
+  with_server(() => {
+    _ = add_bin("-A1")
+    _ = deliver("-A1", "1", "15")
+    set_clock("2027-03-10T12:00:00Z")
+    _ = void(1, reason)
+    expect anonymous().get("/ledgers/2027-03").body.split_text("\r\n").list()[3] == row
+  })
 }

@@ -189,6 +189,7 @@ test "a correction's or a void's repeat gets its first answer, whatever has beco
 fn expect_voided(reply: Reply, load: Int) {
   expect_refusal(reply, "409 voided", load)
   expect reply.text_at("message").contains("new key") and not reply.contains("x-already-done")
+  expect not reply.contains("x-key-conflict")
 }
 
 test "a voided load that's sent again under its key is refused, and is booked under a new one" {

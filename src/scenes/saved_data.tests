@@ -1,8 +1,9 @@
 // Data folders that earlier builds wrote.
-import server/scenarios { kill, start }
+import server/scenarios { Reply, kill, start }
 import ../main { with_saved }
 import ./client {
-  bin_names, expect_repeat, holdings, ledger, load_as, refusal, remove_bin, send_truck, withdraw,
+  bin_names, correction_body, expect_refusal, expect_repeat, expect_reused, holdings, keyed, ledger,
+  load_as, refusal, remove_bin, send_truck, withdraw,
 }
 import ./corrections { expect_each_load_keeps_its_terms }
 
@@ -61,5 +62,43 @@ test "data that has an earlier build's keys opens, and keys are kept from then o
     start([])
     expect_repeat(send_truck("4712"), ticket)
     expect holdings("north") == "2000.0 1860.0 20.00"
+  })
+}
+
+// The data folder as the first build with keys of its own wrote it. Each of the test's writes was
+// done under its key, in that order. That build noted a correction's number with its key too.
+const saved_v4: [(Str, [u8])] = embed "../../test/saved_v4/"
+
+// The status and body of a reply that has to be a repeat.
+fn first_answer(reply: Reply) -> Text {
+  expect reply.header("x-already-done") == "1"
+  "{reply.status()} {reply.body}"
+}
+
+test "a key that an earlier build used stays used, with its first answer" {
+  with_saved(saved_v4, () => {
+    expect first_answer(keyed("a-1").post("/bins", `{"name":"north"}`))
+      .starts_with(`201 {"name":"north","wet_bushels":0.0,`)
+    expect first_answer(keyed("a-2").post("/bins", `{"name":"pile"}`)).starts_with("201 ")
+    expect first_answer(keyed("r-1").delete("/bins/pile")) == "204 "
+    expect first_answer(send_truck("4711"))
+      == `201 {"entry":1,"at":"2027-01-07T18:33:21.963Z","kind":"delivery","wet_bushels":1000.0,`
+        + `"moisture":20.00,"shrink_bushels":70.0,"adjustment":0.0,"dry_bushels":930.0,`
+        + `"bin":{"name":"north","wet_bushels":1000.0,"dry_bushels":930.0,"moisture":20.00,`
+        + `"lowest_moisture":20.00,"highest_moisture":20.00}}`
+
+    withdrawal = keyed("out-1").post("/bins/north/withdrawals", `{"wet_bushels":100}`)
+    expect_refusal(withdrawal, "409 voided", 2)
+    wetter = correction_body("1000", "22", "mistyped")
+    expect first_answer(keyed("c-1").post("/loads/1/corrections", wetter))
+      .starts_with(`201 {"entry":3,"at":"2027-01-07T18:33:21.988Z",`)
+    expect first_answer(keyed("v-1").post("/loads/2/void", `{"reason":"wrong bin"}`))
+      .starts_with(`201 {"entry":4,"at":"2027-01-07T18:33:22.001Z",`)
+    terms = `{"standard_moisture":14.00,"shrink_factor":1.2500}`
+    expect first_answer(keyed("t-1").put("/terms", terms)) == "200 {terms}"
+
+    expect_reused(send_truck("c-1"))
+    expect bin_names() == ["north"] and holdings("north") == "1000.0 902.0 22.00"
+    expect load_as("recorded", 1) == "1000.0 20.00 70.0 0.0 930.0"
   })
 }

@@ -1,0 +1,2 @@
+
+2158508574 4958 13 2 2231
