@@ -1,6 +1,6 @@
 // The weighted-average moisture of the grain in a bin.
 import server/store
-import ./shrink { is_rounded, Load, Moisture, Percent }
+import ./shrink { is_rounded, Moisture, Percent, Weight }
 
 // The average is kept as the fraction `water / weight`, and is rounded only to be shown or charged.
 // If it were kept in hundredths, a truckload would often be too small to move a full bin's.
@@ -9,7 +9,7 @@ import ./shrink { is_rounded, Load, Moisture, Percent }
 // delivery. `water` is in tenths of a bushel times hundredths of a percent.
 pub type Blend {
   water: Int,
-  weight: Load,
+  weight: Weight,
   pub readonly lowest: Moisture,
   pub readonly highest: Moisture,
 }
@@ -18,14 +18,14 @@ pub type Blend {
 pub Blend is store.Row
 
 // The blend of one load alone.
-pub fn Blend.of(wet: Load, moisture: Moisture) -> Blend {
+pub fn Blend.of(wet: Weight, moisture: Moisture) -> Blend {
   claim result.weight == wet and result.lowest == moisture and result.highest == moisture
 
   Blend { water: wet.units * moisture.units, weight: wet, lowest: moisture, highest: moisture }
 }
 
 // Returns the blend that results from adding a load to `held` bushels of this one.
-pub fn Blend.mixed(self, held: Load, wet: Load, moisture: Moisture) -> Blend {
+pub fn Blend.mixed(self, held: Weight, wet: Weight, moisture: Moisture) -> Blend {
   require held + wet <= shrink.max_bushels
   claim result.lowest == min(@lowest, moisture) and result.highest == max(@highest, moisture)
 

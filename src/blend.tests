@@ -12,7 +12,7 @@ test "half a hundredth goes up" {
 }
 
 test "loads that are each too small to move the blend move it together" {
-  var blend = Blend.of(200_000.0, 15.00), held: Load = 200_000.0
+  var blend = Blend.of(200_000.0, 15.00), held: Weight = 200_000.0
   for _ in 0..400 {
     blend = blend.mixed(held, 500.0, 16.00)
     held += 500.0

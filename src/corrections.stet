@@ -9,7 +9,7 @@ import ./entry { Correction, Booking, CorrectionKind, Entry, Kind, Reason }
 import ./history { NoChange }
 import ./loads
 import ./replay { bin_given, Refused, Standing }
-import ./shrink { Amount, Bushels, Load, Moisture }
+import ./shrink { Amount, Bushels, Moisture, Weight }
 import ./state { database, Bin, State }
 import ./stock { Movement, Weighing }
 import ./used_key { Answer }
@@ -32,20 +32,20 @@ fn find_load(state: State, number: Int) -> (Entry, Booking) {
 }
 
 data Figures {
-  wet_bushels: Load,
+  wet_bushels: Weight,
   moisture: Moisture,
   shrink_bushels: Amount,
   adjustment: Bushels,
   dry_bushels: Amount,
 }
 
-fn Figures.of(load: Movement) -> Figures {
+fn Figures.of(movement: Movement) -> Figures {
   Figures {
-    wet_bushels: load.wet,
-    moisture: load.moisture,
-    shrink_bushels: load.shrink,
-    adjustment: load.adjustment(),
-    dry_bushels: load.dry,
+    wet_bushels: movement.wet,
+    moisture: movement.moisture,
+    shrink_bushels: movement.shrink,
+    adjustment: movement.adjustment(),
+    dry_bushels: movement.dry,
   }
 }
 
@@ -62,13 +62,14 @@ fn show(_: Anyone, request: Request, entry: Int) -> LoadView {
       at: found.at,
       kind: booking.kind,
       bin: found.bin,
-      recorded: Figures.of(booking.load),
-      now: history.load_now(state.entries_of(found.bin), entry).map(load => Figures.of(load)),
+      recorded: Figures.of(booking.movement),
+      now: history.load_now(state.entries_of(found.bin), entry)
+        .map(movement => Figures.of(movement)),
     }
   })
 }
 
-data RightFigures { wet_bushels: Load, moisture: Moisture?, reason: Reason }
+data RightFigures { wet_bushels: Weight, moisture: Moisture?, reason: Reason }
 
 RightFigures is Json { null_is_none = false }
 
@@ -115,19 +116,20 @@ fn book_correction(
 ) -> Receipt {
   // **A fair correction is accepted,** however old its load is.
   claim succeeds
-    == ((old state).entries.row(corrects) is some(load)
-      and load.event is :load(booking)
+    == ((old state).entries.row(corrects) is some(corrected)
+      and corrected.event is :load(booking)
       and booking.can_become(weighing)
-      and loads_if(old state, load.bin, corrects, weighing) != loads_of(old state, load.bin)
-      and bin_given(loads_if(old state, load.bin, corrects, weighing)) is not none)
+      and loads_if(old state, corrected.bin, corrects, weighing)
+        != loads_of(old state, corrected.bin)
+      and bin_given(loads_if(old state, corrected.bin, corrects, weighing)) is not none)
 
   // **As if right from the start.** No other bin is touched.
   claim if succeeds {
-    (old state).entries.row(corrects) is some(load)
-      and state.bins.row(load.bin) is some(bin)
-      and bin_given(loads_if(old state, load.bin, corrects, weighing)) == some(bin.stock)
-      and state.bins.differs_only_at(old state.bins, load.bin)
-      and result.bin == bins.view(load.bin, bin)
+    (old state).entries.row(corrects) is some(corrected)
+      and state.bins.row(corrected.bin) is some(bin)
+      and bin_given(loads_if(old state, corrected.bin, corrects, weighing)) == some(bin.stock)
+      and state.bins.differs_only_at(old state.bins, corrected.bin)
+      and result.bin == bins.view(corrected.bin, bin)
   }
 
   // It's booked as it was sent, in a new entry, and the receipt has the figures that were stored.

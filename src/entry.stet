@@ -15,12 +15,15 @@ pub type Event = load(Booking) | correction(Correction)
 pub type Kind = delivery | withdrawal
 
 // A load as it was ticketed, with the terms that it was worked out by.
-pub data Booking { kind: Kind, terms: Terms, load: Movement }
+pub data Booking { kind: Kind, terms: Terms, movement: Movement }
+
+// Saved data has the field by this name.
+pub Booking is store.Row { movement as "load" }
 
 pub fn Booking.weighing(self) -> Weighing {
   match @kind {
-    :delivery => :delivery(@load.wet, @load.moisture)
-    :withdrawal => :withdrawal(@load.wet)
+    :delivery => :delivery(@movement.wet, @movement.moisture)
+    :withdrawal => :withdrawal(@movement.wet)
   }
 }
 
@@ -52,7 +55,7 @@ pub data Change { wet: Bushels, shrink: Bushels, dry: Bushels }
 pub fn Change.adjustment(self) -> Bushels { @dry - (@wet - @shrink) }
 
 pub fn Booking.change(self) -> Change {
-  Movement { wet, shrink, dry, .. } = @load
+  Movement { wet, shrink, dry, .. } = @movement
   match @kind {
     :delivery => Change { wet, shrink, dry }
     :withdrawal => Change { wet: -wet, shrink: -shrink, dry: -dry }
@@ -69,7 +72,7 @@ pub fn Event.change(self) -> Change {
 pub Entry is store.Row {
   version = 2
   fn upgrade(take old: EntryV1) -> Entry {
-    booking = Booking { kind: old.kind, terms: old.terms, load: old.load }
+    booking = Booking { kind: old.kind, terms: old.terms, movement: old.load }
     Entry { bin: old.bin, at: old.at, event: :load(booking), moisture_after: old.moisture_after }
   }
 }

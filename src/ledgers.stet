@@ -206,8 +206,8 @@ fn write_entry(edit sheet: Text, number: Int, entry: Entry, local: Zone, balance
 }
 
 fn booking_percents(booking: Booking) -> List<Text> {
-  Booking { load, terms, .. } = booking
-  ["{load.moisture}", "{terms.standard_moisture}", "{terms.shrink_factor}"]
+  Booking { movement, terms, .. } = booking
+  ["{movement.moisture}", "{terms.standard_moisture}", "{terms.shrink_factor}"]
 }
 
 // A correction has no terms of its own, and has a moisture only if it gives a delivery one.

@@ -8,8 +8,8 @@ test "a load in the first millisecond of a period is in that one alone" {
   end = start + 24h
   var state = State {}, stock = Stock.empty(), sheet = new_sheet()
   for index, at in [start - 1ms, start, end - 1ms, end] {
-    load = stock.deliver(usual_terms, 100.0, Moisture(shrink.Percent.units(1000 + 100 * index)))
-    booking = Booking { kind: :delivery, terms: usual_terms, load }
+    movement = stock.deliver(usual_terms, 100.0, Moisture(shrink.Percent.units(1000 + 100 * index)))
+    booking = Booking { kind: :delivery, terms: usual_terms, movement }
     entry = Entry { bin: "north", at, event: :load(booking), moisture_after: stock.moisture() }
     state.entries.insert(index + 1, entry)
   }

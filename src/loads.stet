@@ -5,7 +5,7 @@ import server/http { Anyone, NoLimit, Request, Response }
 import server/verbs { Verbs }
 import ./bins { BinView }
 import ./entry { Booking, Kind }
-import ./shrink { Amount, Bushels, Load, Moisture }
+import ./shrink { Amount, Bushels, Moisture, Weight }
 import ./state { Bin, State }
 import ./stock { Movement, Refusal }
 import ./used_key { Answer, Write }
@@ -16,7 +16,7 @@ pub fn add_routes(edit router: http.Router<()>) {
   router.write("POST /bins/:name/withdrawals", withdraw)
 }
 
-data Delivery is Json { wet_bushels: Load, moisture: Moisture }
+data Delivery is Json { wet_bushels: Weight, moisture: Moisture }
 
 fn deliver(_: Anyone<NoLimit>, request: Request, name: Str, delivery: Delivery) -> Response {
   write = Write.load(name, :delivery(delivery.wet_bushels, delivery.moisture))
@@ -45,15 +45,15 @@ fn book_delivery(edit state: State, name: Str, delivery: Delivery, at: Moment) -
   claim state.bins.differs_only_at(old state.bins, name) and state.terms == old state.terms
 
   var bin = error.found(state.bins.get(name))
-  load = bin.stock.deliver(state.terms, delivery.wet_bushels, delivery.moisture) catch refusal {
+  movement = bin.stock.deliver(state.terms, delivery.wet_bushels, delivery.moisture) catch refusal {
     fail error_for(refusal)
   }
 
-  record(edit state, name, bin, :delivery, load, at)
+  record(edit state, name, bin, :delivery, movement, at)
 }
 
 // There's no moisture here, because the bin's blend decides it.
-data Withdrawal is Json { wet_bushels: Load }
+data Withdrawal is Json { wet_bushels: Weight }
 
 fn withdraw(_: Anyone<NoLimit>, request: Request, name: Str, withdrawal: Withdrawal) -> Response {
   writes.once(request, :load(name, :withdrawal(withdrawal.wet_bushels)), (state, tx) => {
@@ -61,7 +61,7 @@ fn withdraw(_: Anyone<NoLimit>, request: Request, name: Str, withdrawal: Withdra
   })
 }
 
-fn book_withdrawal(edit state: State, name: Str, wet: Load, at: Moment) -> Ticket {
+fn book_withdrawal(edit state: State, name: Str, wet: Weight, at: Moment) -> Ticket {
   // **A fair withdrawal is accepted,** and it's booked as it was sent, in the bin that was named.
   claim succeeds
     == ((old state).bins.row(name) is some(bin)
@@ -78,8 +78,8 @@ fn book_withdrawal(edit state: State, name: Str, wet: Load, at: Moment) -> Ticke
   claim state.bins.differs_only_at(old state.bins, name) and state.terms == old state.terms
 
   var bin = error.found(state.bins.get(name))
-  load = bin.stock.withdraw(state.terms, wet) catch refusal { fail error_for(refusal) }
-  record(edit state, name, bin, :withdrawal, load, at)
+  movement = bin.stock.withdraw(state.terms, wet) catch refusal { fail error_for(refusal) }
+  record(edit state, name, bin, :withdrawal, movement, at)
 }
 
 // The scale ticket for a load, and the bin as that load left it.
@@ -87,7 +87,7 @@ data Ticket is Json {
   entry: Int,
   at: Moment,
   kind: Kind,
-  wet_bushels: Load,
+  wet_bushels: Weight,
   moisture: Moisture,
   shrink_bushels: Amount,
   adjustment: Bushels,
@@ -102,10 +102,10 @@ spec fn is_on_record(ticket: Ticket, state: State, name: Str) -> Bool {
     and ticket.at == entry.at
     and entry.event is :load(booking)
     and ticket.kind == booking.kind
-    and ticket.wet_bushels == booking.load.wet
-    and ticket.moisture == booking.load.moisture
-    and ticket.shrink_bushels == booking.load.shrink
-    and ticket.dry_bushels == booking.load.dry
+    and ticket.wet_bushels == booking.movement.wet
+    and ticket.moisture == booking.movement.moisture
+    and ticket.shrink_bushels == booking.movement.shrink
+    and ticket.dry_bushels == booking.movement.dry
     and ticket.dry_bushels == ticket.wet_bushels - ticket.shrink_bushels + ticket.adjustment
     and state.bins.row(name) is some(bin)
     and ticket.bin.name == name
@@ -122,20 +122,20 @@ fn record(
   name: Str,
   bin: Bin,
   kind: Kind,
-  load: Movement,
+  movement: Movement,
   at: Moment,
 ) -> Ticket {
-  booking = Booking { kind, terms: state.terms, load }
+  booking = Booking { kind, terms: state.terms, movement }
   number = state.record(name, bin, :load(booking), at)
   Ticket {
     entry: number,
     at,
     kind,
-    wet_bushels: load.wet,
-    moisture: load.moisture,
-    shrink_bushels: load.shrink,
-    adjustment: load.adjustment(),
-    dry_bushels: load.dry,
+    wet_bushels: movement.wet,
+    moisture: movement.moisture,
+    shrink_bushels: movement.shrink,
+    adjustment: movement.adjustment(),
+    dry_bushels: movement.dry,
     bin: bins.view(name, bin),
   }
 }
@@ -152,7 +152,7 @@ pub fn error_for(refusal: Refusal, preface: error.Sentence = "") -> error.Error 
       "{preface}That's more than a bin can be recorded as holding.",
       code: "bin_full",
     )
-    :not_enough_wet =>
+    :not_enough_grain =>
       error.conflict("{preface}The bin doesn't hold that much.", code: "not_enough_grain")
   }
 }

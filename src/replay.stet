@@ -38,20 +38,20 @@ pub fn replay(loads: [Standing]) -> Replayed {
     invariant stock.wet.units == net_wet(loads[..at])
 
     weighing = load.weighing else continue
-    moved = stock.book(load.terms, weighing) catch refusal {
+    movement = stock.book(load.terms, weighing) catch refusal {
       fail Refused { entry: load.entry, refusal }
     }
 
-    shrink += if weighing is :delivery(_, _) { moved.shrink } else { -moved.shrink }
+    shrink += if weighing is :delivery(_, _) { movement.shrink } else { -movement.shrink }
   }
 
   Replayed { stock, shrink }
 }
 
-type Answer = accepted(Stock) | refused(Refusal)
+type Verdict = accepted(Stock) | refused(Refusal)
 
 // What the routes for loads do to a bin. Only the claims use this.
-fn answer_to(held: Stock, load: Standing) -> Answer {
+fn answer_to(held: Stock, load: Standing) -> Verdict {
   var stock = copy held
   _ = match load.weighing {
     some(:delivery(wet, moisture)) => stock.deliver(load.terms, wet, moisture)

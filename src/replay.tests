@@ -34,7 +34,7 @@ test "the first load that's refused is named, even if later ones would make up f
     :delivery(1.0, 15.00),
     :withdrawal(1.1),
     :delivery(9.0, 15.00),
-  ])) fails Refused { entry: 20, refusal: :not_enough_wet }
+  ])) fails Refused { entry: 20, refusal: :not_enough_grain }
   expect replay(numbered([none, none, :delivery(1.0, 90.00), :withdrawal(5.0)])) fails Refused {
     entry: 30,
     refusal: :too_wet,

@@ -8,7 +8,9 @@ pub type PercentPerPoint = Decimal(4)
 // Far more than the largest bin or ground pile, and small enough that no product overflows.
 pub const max_bushels: Bushels = 100_000_000
 
-pub type Load = Bushels where 0.1 <= it <= max_bushels
+// Wet bushels that are above zero, as a load's always are.
+pub type Weight = Bushels where 0.1 <= it <= max_bushels
+
 pub type Amount = Bushels where 0 <= it <= max_bushels
 pub type Moisture = Percent where 0 <= it <= 100
 pub type ShrinkFactor = PercentPerPoint where 0 <= it <= 100
@@ -23,7 +25,7 @@ const whole_load = 100_000_000
 
 // Returns the bushels that a load loses, or none if it's so wet that it would lose more than it
 // has.
-pub fn Terms.shrink(self, wet: Load, moisture: Moisture) -> Amount? {
+pub fn Terms.shrink(self, wet: Weight, moisture: Moisture) -> Amount? {
   // **No shrink on dry grain.**
   claim if moisture <= @standard_moisture { result is some(lost) and lost == 0 }
 
@@ -42,7 +44,12 @@ pub fn Terms.shrink(self, wet: Load, moisture: Moisture) -> Amount? {
 }
 
 // A farmer can't lose less of a load by bringing it in wetter.
-pub proof fn wetter_never_shrinks_less(terms: Terms, wet: Load, drier: Moisture, wetter: Moisture) {
+pub proof fn wetter_never_shrinks_less(
+  terms: Terms,
+  wet: Weight,
+  drier: Moisture,
+  wetter: Moisture,
+) {
   require drier <= wetter
   claim if terms.shrink(wet, wetter) is some(most) {
     terms.shrink(wet, drier) is some(least) and least <= most

@@ -23,7 +23,7 @@ test "a load may shrink to nothing, but no further" {
   expect terms.shrink(max_bushels, 60.01) is none
 }
 
-test "wetter grain never shrinks less" (terms: Terms, wet: Load, a: Moisture, b: Moisture) {
+test "wetter grain never shrinks less" (terms: Terms, wet: Weight, a: Moisture, b: Moisture) {
   if terms.shrink(wet, max(a, b)) is some(most) {
     expect terms.shrink(wet, min(a, b)) is some(least) and least <= most
   }

@@ -4,7 +4,7 @@ import server/store
 import ./blend { Blend }
 import ./entry { Booking, Correction, Entry, Event }
 import ./history { Reworked }
-import ./shrink { usual_terms, Load, Terms }
+import ./shrink { usual_terms, Terms, Weight }
 import ./stock { Movement, Stock }
 import ./used_key { UsedKey }
 
@@ -45,14 +45,14 @@ pub fn State.is_voided(self, number: Int) -> Bool {
   latest.event is :correction(correction) and correction.weighing is none
 }
 
-// Some entry voids this load, and no later one corrects it.
-pub spec fn State.stands_voided(self, load: Int) -> Bool {
+// Some correction voids the load with this entry number, and no later one corrects it.
+pub spec fn State.stands_voided(self, entry: Int) -> Bool {
   any number: Int {
     @correction_at(number) is some(void)
-      and void.corrects == load
+      and void.corrects == entry
       and void.weighing is none
       and every later: Int {
-        if later > number { @correction_at(later)?.corrects != some(load) }
+        if later > number { @correction_at(later)?.corrects != some(entry) }
       }
   }
 }
@@ -160,7 +160,7 @@ pub State is saved_state.Stored {
       entry = new_entry else return true
       :load(booking) = entry.event else return true
       booking.kind is :delivery
-        or before.bins.get(entry.bin)?.stock.moisture() == some(booking.load.moisture)
+        or before.bins.get(entry.bin)?.stock.moisture() == some(booking.movement.moisture)
     })
 
     kept_at_the_blend = tx.keeps_rule("a withdrawal is at its bin's blended moisture", at_the_blend)
@@ -168,8 +168,9 @@ pub State is saved_state.Stored {
 
     shrunk_by_terms = entries.all_changes(before.entries, (_, _, new_entry) => {
       entry = new_entry else return true
-      :load(Booking { terms, load, .. }) = entry.event else return true
-      terms == before.terms and terms.shrink(load.wet, load.moisture) == some(load.shrink)
+      :load(Booking { terms, movement, .. }) = entry.event else return true
+      terms == before.terms
+        and terms.shrink(movement.wet, movement.moisture) == some(movement.shrink)
     })
 
     kept_shrunk_by_terms = tx.keeps_rule("a load is shrunk by the terms in force", shrunk_by_terms)
@@ -270,11 +271,11 @@ pub State is saved_state.Stored {
 // Whether this load alone takes a bin from the wet bushels and blend that it `held` to those that
 // are `left`. So one change can't book two loads in the same bin.
 fn is_blended_by(booking: Booking, held: Stock, left: Stock) -> Bool {
-  Movement { wet, moisture, .. } = booking.load
+  Movement { wet, moisture, .. } = booking.movement
   if left.wet != held.wet + booking.change().wet { return false }
   match (booking.kind, held.blend) {
     (:delivery, none) => left.blend == some(Blend.of(wet, moisture))
-    (:delivery, some(blend)) => left.blend == some(blend.mixed(Load(held.wet), wet, moisture))
+    (:delivery, some(blend)) => left.blend == some(blend.mixed(Weight(held.wet), wet, moisture))
     (:withdrawal, _) => left.wet == 0 or left.blend == held.blend
   }
 }
@@ -298,7 +299,7 @@ fn is_reworked_by(correction: Correction, before: State, name: Str, left: Stock)
 // may be lowered only to leave no dry bushels, and raised only to leave as many as wet ones. The
 // totals then fix by how much.
 fn is_booked_less_shrink(booking: Booking, left: Stock) -> Bool {
-  Movement { wet, shrink, dry, .. } = booking.load
+  Movement { wet, shrink, dry, .. } = booking.movement
   match booking.kind {
     :delivery => dry == wet - shrink
     :withdrawal => dry == wet - shrink

@@ -7,8 +7,8 @@ import ./used_key { Answer }
 
 const no_time = Moment.epoch()
 
-fn north_entry(kind: Kind, load: Movement, left: Stock, terms: Terms = usual_terms) -> Entry {
-  booking = Booking { kind, terms, load }
+fn north_entry(kind: Kind, movement: Movement, left: Stock, terms: Terms = usual_terms) -> Entry {
+  booking = Booking { kind, terms, movement }
   Entry { bin: "north", at: no_time, event: :load(booking), moisture_after: left.moisture() }
 }
 
@@ -16,8 +16,8 @@ fn north_entry(kind: Kind, load: Movement, left: Stock, terms: Terms = usual_ter
 fn filled() -> State {
   var state = State {}, stock = Stock.empty()
   for number, moisture in [shrink.Moisture(16), shrink.Moisture(20)] {
-    load = stock.deliver(state.terms, 1000.0, moisture)
-    state.entries.insert(number + 1, north_entry(:delivery, load, stock))
+    movement = stock.deliver(state.terms, 1000.0, moisture)
+    state.entries.insert(number + 1, north_entry(:delivery, movement, stock))
   }
 
   state.bins.insert("north", Bin { stock })
@@ -39,8 +39,8 @@ fn broken_from<E>(before: State, change: fn(edit State) fails E) -> Text {
 fn broken_by_delivery(tamper: fn(edit Entry), number: Int = 3) -> Text {
   broken_by(state => {
     var bin = state.bins.get("north") else panic("north exists")
-    load = bin.stock.deliver(state.terms, 100.0, 18.00)
-    var entry = north_entry(:delivery, load, bin.stock)
+    movement = bin.stock.deliver(state.terms, 100.0, 18.00)
+    var entry = north_entry(:delivery, movement, bin.stock)
     tamper(edit entry)
     state.entries.insert(number, entry)
     state.bins.put("north", bin)
@@ -65,8 +65,8 @@ test "a bin with grain is never removed" {
 
 test "a bin with entries is never removed, even once it's empty" {
   var before = filled(), bin = before.bins.get("north") else panic("north exists")
-  load = bin.stock.withdraw(usual_terms, 2000.0)
-  booking = Booking { kind: :withdrawal, terms: usual_terms, load }
+  movement = bin.stock.withdraw(usual_terms, 2000.0)
+  booking = Booking { kind: :withdrawal, terms: usual_terms, movement }
   _ = before.record("north", bin, :load(booking), no_time)
   expect broken_from(before, state => remove_bin(edit state, "north")).contains("with entries")
 }
@@ -96,8 +96,8 @@ test "a used key is never edited or removed" {
 
 test "a bin's bushels are the sum of its entries" {
   expect broken_by_delivery(_ => {}) == ""
-  expect broken_by_booking(booking => { booking.load.dry += 0.1 }).contains("dry bushels")
-  expect broken_by_booking(booking => { booking.load.wet += 0.1 }).contains("wet bushels")
+  expect broken_by_booking(booking => { booking.movement.dry += 0.1 }).contains("dry bushels")
+  expect broken_by_booking(booking => { booking.movement.wet += 0.1 }).contains("wet bushels")
   expect broken_by_delivery(entry => { entry.bin = "south" }).contains("dry bushels")
   expect broken_by(state => state.bins.put("north", Bin { stock: Stock.empty() }))
     .contains("dry bushels")
@@ -107,8 +107,8 @@ test "a withdrawal is at its bin's blended moisture" {
   moisture: shrink.Moisture = each(16.00, 18.00, 20.00)
   broken = broken_by(state => {
     var bin = state.bins.get("north") else panic("north exists")
-    load = Movement { ..bin.stock.withdraw(state.terms, 100.0), moisture }
-    state.entries.insert(3, north_entry(:withdrawal, load, bin.stock))
+    movement = Movement { ..bin.stock.withdraw(state.terms, 100.0), moisture }
+    state.entries.insert(3, north_entry(:withdrawal, movement, bin.stock))
 
     state.bins.put("north", bin)
   })
@@ -117,14 +117,14 @@ test "a withdrawal is at its bin's blended moisture" {
 }
 
 test "a load is shrunk by the terms in force" {
-  expect broken_by_booking(booking => { booking.load.shrink = 0 }).contains("terms in force")
+  expect broken_by_booking(booking => { booking.movement.shrink = 0 }).contains("terms in force")
   expect broken_by_booking(booking => { booking.terms.shrink_factor = 1.4001 })
     .contains("terms in force")
 }
 
 // Books a load in north with the shrink of the factor `in_force`, but moves the bin and the entry's
 // dry bushels by the factor that's `used`.
-fn broken_by_factor(kind: Kind, wet: Load, in_force: ShrinkFactor, used: ShrinkFactor) -> Text {
+fn broken_by_factor(kind: Kind, wet: Weight, in_force: ShrinkFactor, used: ShrinkFactor) -> Text {
   var before = filled()
   before.terms.shrink_factor = in_force
   broken_from(before, state => {
@@ -191,7 +191,7 @@ test "a load can't bring a blend or extremes that its entry doesn't explain" {
   start = each(stock_of(17.00, 19.00), drier_stock())
   broken = broken_by(state => {
     var honest = stock_of(16.00, 20.00), stock = start
-    load = match kind {
+    movement = match kind {
       :delivery => honest.deliver(state.terms, 0.1, 18.00)
       :withdrawal => honest.withdraw(state.terms, 0.1)
     }
@@ -201,7 +201,7 @@ test "a load can't bring a blend or extremes that its entry doesn't explain" {
       :withdrawal => stock.withdraw(state.terms, 0.1)
     }
 
-    state.entries.insert(3, north_entry(kind, load, stock))
+    state.entries.insert(3, north_entry(kind, movement, stock))
     state.bins.put("north", Bin { stock })
   })
 
@@ -212,8 +212,8 @@ test "an empty bin takes on the moisture of its first load" {
   moisture: Moisture = each(13.99, 14.00)
   broken = broken_by(state => {
     var stock = Stock.empty()
-    load = Movement { ..stock.deliver(state.terms, 100.0, moisture), moisture: 14.00 }
-    state.entries.insert(3, Entry { ..north_entry(:delivery, load, stock), bin: "south" })
+    movement = Movement { ..stock.deliver(state.terms, 100.0, moisture), moisture: 14.00 }
+    state.entries.insert(3, Entry { ..north_entry(:delivery, movement, stock), bin: "south" })
     state.bins.put("south", Bin { stock })
   })
 
@@ -291,8 +291,8 @@ test "a correction can't change nothing, change a load's kind, or be booked in a
 
 test "a correction doesn't let another bin's blend change" {
   var before = filled(), south = Stock.empty()
-  load = south.deliver(usual_terms, 100.0, 10.00)
-  booking = Booking { kind: :delivery, terms: usual_terms, load }
+  movement = south.deliver(usual_terms, 100.0, 10.00)
+  booking = Booking { kind: :delivery, terms: usual_terms, movement }
   _ = before.record("south", Bin { stock: south }, :load(booking), no_time)
   broken = broken_from(before, state => {
     correct_north(edit state, 22.00, (_, _) => {})

@@ -1,7 +1,10 @@
 // What one bin holds, and how a delivery or a withdrawal changes that.
+//
+// A load is a delivery or a withdrawal. The scale house sends its Weighing, its bin works that out
+// as a Movement, and the ledger keeps that in a Booking, as an entry with a number.
 import server/store
 import ./blend { Blend }
-import ./shrink { is_too_wet, max_bushels, Amount, Bushels, Load, Moisture, Terms }
+import ./shrink { is_too_wet, max_bushels, Amount, Bushels, Moisture, Terms, Weight }
 
 pub type Stock {
   pub readonly wet: Amount = 0,
@@ -14,16 +17,16 @@ pub type Stock {
 
 pub Stock is store.Row
 
-// One load into or out of a bin. `dry` is what the bin was credited or charged.
-pub data Movement { wet: Load, moisture: Moisture, shrink: Amount, dry: Amount }
+// A load's figures. `dry` is what the bin was credited or charged.
+pub data Movement { wet: Weight, moisture: Moisture, shrink: Amount, dry: Amount }
 
 // How far a withdrawal's charge was moved to keep its bin's dry bushels from zero to its wet ones.
 pub fn Movement.adjustment(self) -> Bushels { @dry - (@wet - @shrink) }
 
 // What the scale house says of a load. The rest of its figures follow from its terms and its bin.
-pub type Weighing = delivery(wet: Load, moisture: Moisture) | withdrawal(wet: Load)
+pub type Weighing = delivery(wet: Weight, moisture: Moisture) | withdrawal(wet: Weight)
 
-pub type Refusal = too_wet | bin_full | not_enough_wet
+pub type Refusal = too_wet | bin_full | not_enough_grain
 
 pub fn Stock.empty() -> Stock { Stock {} }
 
@@ -37,7 +40,7 @@ pub fn Stock.moisture(self) -> Moisture? {
   @blend.map(blend => blend.moisture())
 }
 
-pub fn Stock.deliver(edit self, terms: Terms, wet: Load, moisture: Moisture) -> Movement {
+pub fn Stock.deliver(edit self, terms: Terms, wet: Weight, moisture: Moisture) -> Movement {
   claim never panics
 
   // **Refused for the true reason,** and accepted if there's none.
@@ -64,7 +67,7 @@ pub fn Stock.deliver(edit self, terms: Terms, wet: Load, moisture: Moisture) -> 
   // The load is mixed with what's left, and grain that has all gone no longer counts.
   claim if succeeds {
     match old @blend {
-      some(blend) => @blend == some(blend.mixed(Load(old @wet), wet, moisture))
+      some(blend) => @blend == some(blend.mixed(Weight(old @wet), wet, moisture))
       none => @blend == some(Blend.of(wet, moisture))
     }
   }
@@ -73,7 +76,7 @@ pub fn Stock.deliver(edit self, terms: Terms, wet: Load, moisture: Moisture) -> 
   if @wet + wet > max_bushels { fail Refusal.bin_full }
   dry = wet - shrink
   mixed = match @blend {
-    some(blend) => blend.mixed(Load(@wet), wet, moisture)
+    some(blend) => blend.mixed(Weight(@wet), wet, moisture)
     none => Blend.of(wet, moisture)
   }
 
@@ -81,12 +84,12 @@ pub fn Stock.deliver(edit self, terms: Terms, wet: Load, moisture: Moisture) -> 
   Movement { wet, moisture, shrink, dry }
 }
 
-pub fn Stock.withdraw(edit self, terms: Terms, wet: Load) -> Movement {
+pub fn Stock.withdraw(edit self, terms: Terms, wet: Weight) -> Movement {
   claim never panics
 
   // **No overdraft, and no truck turned away.** The bin's dry bushels have no say in a refusal.
   claim if wet > old @wet {
-    fails Refusal.not_enough_wet
+    fails Refusal.not_enough_grain
   } else if (old self).moisture() is some(moisture) and is_too_wet(terms, moisture) {
     fails Refusal.too_wet
   } else {
@@ -119,7 +122,7 @@ pub fn Stock.withdraw(edit self, terms: Terms, wet: Load) -> Movement {
 
   claim if @wet > 0 { @blend == old @blend }
 
-  if wet > @wet { fail Refusal.not_enough_wet }
+  if wet > @wet { fail Refusal.not_enough_grain }
   moisture = @moisture() else panic("a bin with grain has a blend")
   shrink = terms.shrink(wet, moisture) else fail Refusal.too_wet
   wet_left = @wet - wet

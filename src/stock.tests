@@ -1,6 +1,6 @@
 import ./shrink { usual_terms, Percent }
 
-fn stock_of(loads: [(Load, Moisture)]) -> Stock {
+fn stock_of(loads: [(Weight, Moisture)]) -> Stock {
   var stock = Stock.empty()
   for (wet, moisture) in loads { _ = stock.deliver(usual_terms, wet, moisture) }
   stock
@@ -16,8 +16,8 @@ test "a withdrawal is charged at the blend, and not at the first or the last del
 
 test "a withdrawal of a tenth more than the bin holds is refused" {
   var stock = stock_of([(100.0, 18.00)]), empty = Stock.empty()
-  expect stock.withdraw(usual_terms, 100.1) fails :not_enough_wet
-  expect empty.withdraw(usual_terms, 0.1) fails :not_enough_wet
+  expect stock.withdraw(usual_terms, 100.1) fails :not_enough_grain
+  expect empty.withdraw(usual_terms, 0.1) fails :not_enough_grain
 }
 
 test "an emptied bin forgets its old grain" {
@@ -63,22 +63,22 @@ test "the blend matches a model that follows every delivery" (steps: List<Step>)
   var stock = Stock.empty(), lots = List<Lot>(), wet: Bushels = 0, dry: Bushels = 0
   var allowed_error = 0.005 + 1e-9  // The blend is shown to the nearest hundredth.
   for step in steps {
-    if step is :deliver(load, moisture) {
-      dry += stock.deliver(usual_terms, load, moisture).dry
-      wet += load
-      lots.push(Lot { bushels: F64(load), moisture })
+    if step is :deliver(weight, moisture) {
+      dry += stock.deliver(usual_terms, weight, moisture).dry
+      wet += weight
+      lots.push(Lot { bushels: F64(weight), moisture })
       allowed_error += 0.005 / F64(wet.units)  // The water that was held is rounded to a unit.
     } else {
-      load =
-        Load.of(if step is :withdraw(some_of_it) { Bushels(some_of_it) } else { wet }) else continue
-      taken = stock.withdraw(usual_terms, load) catch e {
-        expect e is :not_enough_wet and load > wet
+      weight = Weight.of(if step is :withdraw(some_of_it) { Bushels(some_of_it) } else { wet })
+        else continue
+      taken = stock.withdraw(usual_terms, weight) catch e {
+        expect e is :not_enough_grain and weight > wet
         continue
       }
 
-      for edit lot in lots { lot.bushels *= F64(wet - load) / F64(wet) }
+      for edit lot in lots { lot.bushels *= F64(wet - weight) / F64(wet) }
       lots.retain(lot => lot.bushels > 0.0)
-      wet -= load
+      wet -= weight
       dry -= taken.dry
     }
 

@@ -27,7 +27,7 @@ fn odd_key() -> error.Error {
   error.with_field(failure, "idempotency-key")
 }
 
-type Outcome = done(Answer) | repeated(Answer) | key_reused | voided(load: Int)
+type Outcome = done(Answer) | repeated(Answer) | key_reused | voided(entry: Int)
 
 // Makes the change, or says why it isn't made. A change that fails saves nothing, not even its key.
 fn decide(
@@ -42,15 +42,17 @@ fn decide(
     succeeds and identical(state, old state) and match result {
       :done(_) => false
       :key_reused => write != used.write
-      :voided(load) =>
-        write == used.write and used.entry == some(load) and state.stands_voided(load)
+      :voided(number) =>
+        write == used.write and used.entry == some(number) and state.stands_voided(number)
       :repeated(answer) => write == used.write and answer == used.answer
     }
   }
 
   // **No missing truck.** A first answer isn't given again while its load stands voided.
-  claim if key is some(id) and (old state).keys.row(id) is some(used) and used.entry is some(load) {
-    if state.stands_voided(load) { succeeds and result is not :repeated(_) }
+  claim if key is some(id)
+      and (old state).keys.row(id) is some(used)
+      and used.entry is some(number) {
+    if state.stands_voided(number) { succeeds and result is not :repeated(_) }
   }
 
   // Any other write is done or fails, and if it's done then its key is used from then on.
@@ -87,8 +89,8 @@ fn respond(request: Request, outcome: Outcome) -> Response {
         .header("x-key-conflict", "key_reused")
         .header("cache-control", "no-store")
     }
-    :voided(load) => fail error.conflict(
-      "Load {load} was recorded under this key, and is voided. To record it again, use a new key.",
+    :voided(number) => fail error.conflict(
+      "Load {number} was recorded under this key, and is voided. To record it again, use a new key.",
       code: "voided",
     )
   }

@@ -66,8 +66,8 @@ pub fn set_clock(to: Str) {
 
 pub fn refusal(reply: Reply) -> Text { "{reply.status()} {reply.text_at("error")}" }
 
-pub fn expect_refusal(reply: Reply, why: Str, load: Int) {
-  expect refusal(reply) == why and reply.text_at("message").starts_with("Load {load} ")
+pub fn expect_refusal(reply: Reply, why: Str, entry: Int) {
+  expect refusal(reply) == why and reply.text_at("message").starts_with("Load {entry} ")
 }
 
 // These fields of a reply, as JSON and with spaces between them.

@@ -186,8 +186,8 @@ test "a correction's or a void's repeat gets its first answer, whatever has beco
   })
 }
 
-fn expect_voided(reply: Reply, load: Int) {
-  expect_refusal(reply, "409 voided", load)
+fn expect_voided(reply: Reply, entry: Int) {
+  expect_refusal(reply, "409 voided", entry)
   expect reply.text_at("message").contains("new key") and not reply.contains("x-already-done")
   expect not reply.contains("x-key-conflict")
 }
