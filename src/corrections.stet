@@ -7,11 +7,11 @@ import server/verbs { Verbs }
 import ./bins { BinView }
 import ./entry { Correction, Booking, CorrectionKind, Entry, Kind, Reason }
 import ./history { NoChange }
-import ./loads
+import ./loads { Figures }
 import ./replay { bin_given, Refused, Standing }
-import ./shrink { Amount, Bushels, Moisture, Weight }
+import ./shrink { Bushels, Moisture, Weight }
 import ./state { database, Bin, State }
-import ./stock { Movement, Weighing }
+import ./stock { Weighing }
 import ./used_key { Answer }
 import ./writes
 
@@ -29,24 +29,6 @@ fn find_load(state: State, number: Int) -> (Entry, Booking) {
   entry = error.found(state.entries.get(number))
   :load(booking) = entry.event else fail error.not_found()
   (entry, booking)
-}
-
-data Figures {
-  wet_bushels: Weight,
-  moisture: Moisture,
-  shrink_bushels: Amount,
-  adjustment: Bushels,
-  dry_bushels: Amount,
-}
-
-fn Figures.of(movement: Movement) -> Figures {
-  Figures {
-    wet_bushels: movement.wet,
-    moisture: movement.moisture,
-    shrink_bushels: movement.shrink,
-    adjustment: movement.adjustment(),
-    dry_bushels: movement.dry,
-  }
 }
 
 // `now` is null if the load is voided.

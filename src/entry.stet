@@ -1,7 +1,7 @@
 // One line of the ledger, which is a load or a correction of one.
 import server/store
-import ./shrink { Bushels, Moisture, Terms }
-import ./stock { Movement, Weighing }
+import ./shrink { Moisture, Terms }
+import ./stock { Change, Movement, Weighing }
 
 pub data Entry {
   bin: Text,
@@ -13,6 +13,13 @@ pub data Entry {
 pub type Event = load(Booking) | correction(Correction)
 
 pub type Kind = delivery | withdrawal
+
+pub fn Kind.of(weighing: Weighing) -> Kind {
+  match weighing {
+    :delivery(_, _) => :delivery
+    :withdrawal(_) => :withdrawal
+  }
+}
 
 // A load as it was ticketed, with the terms that it was worked out by.
 pub data Booking { kind: Kind, terms: Terms, movement: Movement }
@@ -29,11 +36,8 @@ pub fn Booking.weighing(self) -> Weighing {
 
 // Any load can be voided, but none can be turned into the other kind.
 pub fn Booking.can_become(self, weighing: Weighing?) -> Bool {
-  match weighing {
-    some(:delivery(_, _)) => @kind is :delivery
-    some(:withdrawal(_)) => @kind is :withdrawal
-    none => true
-  }
+  right = weighing else return true
+  Kind.of(right) == @kind
 }
 
 pub type Reason = Text
@@ -50,15 +54,10 @@ pub fn Correction.kind(self) -> CorrectionKind {
 }
 
 // What an entry adds to the columns of its bin's sheets. A withdrawal's bushels are negative.
-pub data Change { wet: Bushels, shrink: Bushels, dry: Bushels }
-
-pub fn Change.adjustment(self) -> Bushels { @dry - (@wet - @shrink) }
-
 pub fn Booking.change(self) -> Change {
-  Movement { wet, shrink, dry, .. } = @movement
   match @kind {
-    :delivery => Change { wet, shrink, dry }
-    :withdrawal => Change { wet: -wet, shrink: -shrink, dry: -dry }
+    :delivery => @movement.as_change()
+    :withdrawal => @movement.as_change().reversed()
   }
 }
 

@@ -1,7 +1,7 @@
 // How a bin's loads stand after its corrections, and what one more correction would do to it.
-import ./entry { Change, Correction, Entry }
+import ./entry { Correction, Entry }
 import ./replay { bin_given, replay, Standing }
-import ./stock { Movement, Stock, Weighing }
+import ./stock { Change, Movement, Stock, Weighing }
 
 // Returns a bin's loads in the order recorded, each as its latest correction left it. `entries` has
 // all of that bin's entries in order, with their numbers.

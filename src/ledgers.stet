@@ -7,9 +7,10 @@ import zone { Zone }
 import server/http { Anyone, Request, Response }
 import server/sheets
 import server/verbs { Verbs }
-import ./entry { Booking, Change, Correction, Entry }
+import ./entry { Booking, Correction, Entry }
 import ./shrink { Bushels, Moisture }
 import ./state { database, Bin, State }
+import ./stock { Change }
 
 pub fn add_routes(edit router: http.Router<()>) {
   router.read("GET /ledgers/:month", download_all)

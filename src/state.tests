@@ -1,8 +1,8 @@
 // Each test breaks a rule in `State.rules` on purpose, so that it's noticed if the rule is
 // weakened.
-import ./entry { Change, Kind }
+import ./entry { Kind }
 import ./shrink { Moisture, ShrinkFactor }
-import ./stock { Weighing }
+import ./stock { Change, Weighing }
 import ./used_key { Answer }
 
 const no_time = Moment.epoch()

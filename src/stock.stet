@@ -20,8 +20,16 @@ pub Stock is store.Row
 // A load's figures. `dry` is what the bin was credited or charged.
 pub data Movement { wet: Weight, moisture: Moisture, shrink: Amount, dry: Amount }
 
-// How far a withdrawal's charge was moved to keep its bin's dry bushels from zero to its wet ones.
-pub fn Movement.adjustment(self) -> Bushels { @dry - (@wet - @shrink) }
+// Bushels that are added to a bin's totals, or taken from them where they're negative.
+pub data Change { wet: Bushels, shrink: Bushels, dry: Bushels }
+
+// How far withdrawals' charges were moved, to keep a bin's dry bushels from zero to its wet ones.
+pub fn Change.adjustment(self) -> Bushels { @dry - (@wet - @shrink) }
+
+pub fn Change.reversed(self) -> Change { Change { wet: -@wet, shrink: -@shrink, dry: -@dry } }
+
+// A load's bushels as its ticket has them, which is without a sign for the way that they went.
+pub fn Movement.as_change(self) -> Change { Change { wet: @wet, shrink: @shrink, dry: @dry } }
 
 // What the scale house says of a load. The rest of its figures follow from its terms and its bin.
 pub type Weighing = delivery(wet: Weight, moisture: Moisture) | withdrawal(wet: Weight)

@@ -34,15 +34,15 @@ test "what blending gains is settled by the last withdrawals from the bin" {
   expect stock.withdraw(usual_terms, 1000.0).dry == 1000.0
   var in_parts = copy stock
   last = stock.withdraw(usual_terms, 1000.0)
-  expect last.shrink == 0 and last.dry == 930.0 and last.adjustment() == -70.0
-  expect in_parts.withdraw(usual_terms, 930.1).adjustment() == -0.1
-  expect in_parts.withdraw(usual_terms, 69.9).adjustment() == -69.9
+  expect last.shrink == 0 and last.dry == 930.0 and last.as_change().adjustment() == -70.0
+  expect in_parts.withdraw(usual_terms, 930.1).as_change().adjustment() == -0.1
+  expect in_parts.withdraw(usual_terms, 69.9).as_change().adjustment() == -69.9
 }
 
 test "rounding never leaves more dry bushels than wet ones" {
   var stock = stock_of([(1000.0, 15.01)])  // This shrinks by a tenth, and so does 400.0.
-  expect stock.withdraw(usual_terms, 400.0).adjustment() == 0
-  expect stock.withdraw(usual_terms, 400.0).adjustment() == 0.1
+  expect stock.withdraw(usual_terms, 400.0).as_change().adjustment() == 0
+  expect stock.withdraw(usual_terms, 400.0).as_change().adjustment() == 0.1
   expect stock.wet == 200.0 and stock.dry == 200.0
 }
 
