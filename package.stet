@@ -8,5 +8,5 @@ limits src/main.stet
   may edit ($DATA or data) including $MORE_DATA
   // A route that wrote in any other way would ignore idempotency keys.
   only src/writes may use saved_state.Database.write, saved_state.Database.change
-  // A change that skipped the proof could break the rules in src/state.stet.
+  // A change that skipped the proof could break the rules in src/state_rules.stet.
   nobody may use saved_state.Tx.skip_proof
