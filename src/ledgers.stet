@@ -1,13 +1,14 @@
 // A month's ledger as a spreadsheet. Each bin has an opening row, its entries and a closing row.
 import csv
 import error
-import settings
 import time { YearMonth }
 import zone { Zone }
 import server/http { Anyone, Request, Response }
 import server/sheets
 import server/verbs { Verbs }
+import ./balances { Balance }
 import ./entry { Booking, Correction, Entry }
+import ./months { Period, Run }
 import ./shrink { Bushels, Moisture }
 import ./state { database, Bin, State }
 import ./stock { Change }
@@ -40,74 +41,8 @@ fn download_one(_: Anyone, request: Request, name: Str, month: YearMonth) -> Res
   })
 }
 
-// A month by the elevator's clocks. It includes `start`, and not `end`.
-data Period { zone: Zone, start: Moment, end: Moment }
-
-fn Period.of(month: YearMonth) -> Period {
-  local = settings.Given<Zone>.get()
-  next = error.found(month.plus_months(1))
-  Period {
-    zone: local,
-    start: local.start_of_day(month.first_day()),
-    end: local.start_of_day(next.first_day()),
-  }
-}
-
-// The entries that are numbered from `first` up to, and not including, `end`. A sheet shows an
-// unbroken run, so that each of its balances is one that the bin really held.
-data Run { first: Int, end: Int }
-
-fn Period.run_in(self, state: State) -> Run {
-  Run { first: cut_at(state, @start), end: cut_at(state, @end) }
-}
-
-// Returns the number of the first entry that counts as coming at or after `moment`, which may be
-// the next to be recorded. If the clock was once wrong, no cut may have all of the earlier dates on
-// one side. So this is the first of the cuts that leave the fewest entries on the wrong side.
-fn cut_at(state: State, moment: Moment) -> Int {
-  late = state.entries.all_by(it => it.time).from(moment).keys().sorted()
-  early_count = state.entries.size() - late.size
-
-  // A cut before an early entry would do better after it, so it's before a late one or at the end.
-  var best = state.entries.size() + 1, fewest_wrong = late.size
-  for late_before, number in reverse late {
-    early_before = number - 1 - late_before
-    wrong = late_before + (early_count - early_before)
-    if wrong <= fewest_wrong {
-      best = number
-      fewest_wrong = wrong
-    }
-  }
-
-  best
-}
-
-data Balance { wet: Bushels, dry: Bushels, moisture: Moisture? }
-
-fn Balance.add(edit self, entry: Entry) {
-  change = entry.event.change()
-  @wet += change.wet
-  @dry += change.dry
-  @moisture = entry.moisture_after
-}
-
-// What a bin held before the entry with this number. This works back from what it holds now, so a
-// recent month is quick however long the ledger is.
-fn balance_before(state: State, name: Str, bin: Bin, number: Int) -> Balance {
-  var wet = Bushels(bin.stock.wet), dry = Bushels(bin.stock.dry)
-  for row in state.entries.all_with_key(it => it.bin, name).reversed() {
-    entry = row.value()
-    if row.key() < number { return Balance { wet, dry, moisture: entry.moisture_after } }
-    change = entry.event.change()
-    wet -= change.wet
-    dry -= change.dry
-  }
-
-  Balance { wet, dry, moisture: none }
-}
-
 fn write_bin(edit sheet: Text, state: State, name: Str, bin: Bin, period: Period, run: Run) {
-  var balance = balance_before(state, name, bin, run.first)
+  var balance = Balance.before(state, name, bin, run.first)
   write_balance(edit sheet, name, "opening", period.zone, period.start, balance)
 
   for row in state.entries.all_with_key(it => it.bin, name).from(run.first).before(run.end) {
