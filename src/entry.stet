@@ -61,6 +61,13 @@ pub fn Booking.change(self) -> Change {
   }
 }
 
+pub fn Event.kind_name(self) -> Str {
+  match self {
+    :load(booking) => booking.kind.name
+    :correction(correction) => correction.kind().name
+  }
+}
+
 pub fn Event.change(self) -> Change {
   match self {
     :load(booking) => booking.change()
