@@ -7,7 +7,7 @@ import ./shrink { Amount, Moisture }
 import ./state { database, Bin, BinName, State }
 import ./stock { Stock }
 import ./used_key { Answer }
-import ./writes
+import ./writes { Done }
 
 // The manager's screen shows every bin at once, so there can't be an unlimited number.
 const max_bins = 1_000
@@ -68,14 +68,14 @@ fn add(_: Anyone<NoLimit>, request: Request, new: NewBin) -> Response {
     }
 
     state.bins.insert(new.name, bin)
-    Answer.of(201, view(new.name, bin))
+    Done { answer: Answer.of(201, view(new.name, bin)) }
   })
 }
 
 fn remove(_: Anyone<NoLimit>, request: Request, name: Str) -> Response {
   writes.once(request, :remove_bin(name), (state, _) => {
     remove_unused(edit state, name)
-    Answer { status: 204 }
+    Done { answer: Answer { status: 204 } }
   })
 }
 

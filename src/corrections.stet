@@ -13,7 +13,7 @@ import ./shrink { Bushels, Moisture, Weight }
 import ./state { database, Bin, State }
 import ./stock { Weighing }
 import ./used_key { Answer }
-import ./writes
+import ./writes { Done }
 
 pub fn add_routes(edit router: http.Router<()>) {
   // These go through a bin's whole history, and a load must never become too old to correct.
@@ -62,7 +62,8 @@ fn correct(_: Anyone<NoLimit>, request: Request, entry: Int, right: RightFigures
   }
 
   writes.once(request, :correct(entry, weighing, right.reason), (state, tx) => {
-    Answer.of(201, book_correction(edit state, entry, weighing, right.reason, tx.now))
+    receipt = book_correction(edit state, entry, weighing, right.reason, tx.now)
+    Done { answer: Answer.of(201, receipt) }
   })
 }
 
@@ -70,7 +71,8 @@ data Voiding is Json { reason: Reason }
 
 fn void(_: Anyone<NoLimit>, request: Request, entry: Int, voiding: Voiding) -> Response {
   writes.once(request, :void(entry, voiding.reason), (state, tx) => {
-    Answer.of(201, book_correction(edit state, entry, none, voiding.reason, tx.now))
+    receipt = book_correction(edit state, entry, none, voiding.reason, tx.now)
+    Done { answer: Answer.of(201, receipt) }
   })
 }
 

@@ -10,7 +10,7 @@ import ./shrink { Amount, Bushels, Moisture, Terms, Weight }
 import ./state { State }
 import ./stock { Movement, Refusal, Stock, Weighing }
 import ./used_key { Answer }
-import ./writes
+import ./writes { Done }
 
 pub fn add_routes(edit router: http.Router<()>) {
   router.write("POST /bins/:name/deliveries", deliver)
@@ -32,7 +32,8 @@ fn withdraw(_: Anyone<NoLimit>, request: Request, name: Str, withdrawal: Withdra
 
 fn book_once(request: Request, name: Str, weighing: Weighing) -> Response {
   writes.once(request, :load(name, weighing), (state, tx) => {
-    Answer.of(201, book_load(edit state, name, weighing, tx.now))
+    ticket = book_load(edit state, name, weighing, tx.now)
+    Done { answer: Answer.of(201, ticket), load_entry: ticket.entry }
   })
 }
 

@@ -4,7 +4,7 @@ import server/verbs { Verbs }
 import ./shrink { Terms }
 import ./state { database }
 import ./used_key { Answer }
-import ./writes
+import ./writes { Done }
 
 pub fn add_routes(edit router: http.Router<()>) {
   router.read("GET /terms", show)
@@ -21,6 +21,6 @@ fn change(_: Anyone<NoLimit>, request: Request, terms: Terms) -> Response {
     tx.log_after_commit(
       "terms set to {terms.shrink_factor}% a point above {terms.standard_moisture}%"
     )
-    Answer.of(200, terms)
+    Done { answer: Answer.of(200, terms) }
   })
 }

@@ -4,7 +4,8 @@ import ./entry { Reason }
 import ./shrink { Terms }
 import ./stock { Weighing }
 
-// `entry` is the one that the write recorded, if it recorded any.
+// `entry` is the number of the load that the write recorded, if it recorded one. Older keys may
+// have a correction's number there, which does no harm, since a correction never stands voided.
 pub data UsedKey { write: Write, answer: Answer, entry: Int? = none }
 
 // A request's route and all of its values, without how they were written or who sent them.

@@ -6,11 +6,15 @@ import server/saved_state { Edit, Tx }
 import ./state { database, State }
 import ./used_key { Answer, UsedKey, Write }
 
+// What a write's change reports. If it recorded a load, `load_entry` is that load's number, so that
+// a repeat can be refused while the load stands voided.
+pub data Done { answer: Answer, load_entry: Int? = none }
+
 // Makes the `change` that carries out this `write`, unless the request's key has been used.
-pub fn once(request: Request, write: Write, change: Edit<State, Answer>) -> Response {
+pub fn once(request: Request, write: Write, change: Edit<State, Done>) -> Response {
   key = key_of(request)
   database.write(request, rules.no_caller(), (state, tx) => {
-    respond(request, decide(edit state, edit tx, key, write, change))
+    respond(decide(edit state, edit tx, key, write, change))
   })
 }
 
@@ -35,7 +39,7 @@ fn decide(
   edit tx: Tx,
   key: Text?,
   write: Write,
-  change: Edit<State, Answer>,
+  change: Edit<State, Done>,
 ) -> Outcome {
   // **No second write.** Under a used key nothing is done, whatever is asked.
   claim if key is some(id) and (old state).keys.row(id) is some(used) {
@@ -64,31 +68,30 @@ fn decide(
       and used.answer == answer
   }
 
-  id = key else return :done(change(edit state, edit tx))
+  id = key else return :done(change(edit state, edit tx).answer)
   if state.keys.get(id) is some(used) {
     if used.write != write { return :key_reused }
     if used.entry is some(number) and state.is_voided(number) { return :voided(number) }
     return :repeated(used.answer)
   }
 
-  next = state.entries.size() + 1
-  answer = change(edit state, edit tx)
-  entry: Int? = if state.entries.has(next) { next } else { none }
-  state.keys.insert(id, UsedKey { write, answer, entry })
+  Done { answer, load_entry } = change(edit state, edit tx)
+  state.keys.insert(id, UsedKey { write, answer, entry: load_entry })
   :done(answer)
 }
 
-fn respond(request: Request, outcome: Outcome) -> Response {
+// The cause `:key_conflict` sends the header x-key-conflict, which warns a client that some other
+// write was done under its key. `voided` doesn't send it, since that write was the client's own.
+fn respond(outcome: Outcome) -> Response {
   match outcome {
     :done(answer) => response_for(answer)
     :repeated(answer) => response_for(answer).as_repeat()
-    :key_reused => {
-      reused =
-        error.conflict("this key was already used for a different request", code: "key_reused")
-      http.coded_errors(request, reused)
-        .header("x-key-conflict", "key_reused")
-        .header("cache-control", "no-store")
-    }
+    :key_reused => fail error.new_with_cause(
+      409,
+      "this key was already used for a different request",
+      :key_conflict,
+      code: "key_reused",
+    )
     :voided(number) => fail error.conflict(
       "Load {number} was recorded under this key, and is voided. To record it again, use a new key.",
       code: "voided",
