@@ -28,6 +28,13 @@ fn add_routes(edit router: http.Router<()>) {
   router.health("/healthz", () => true)
 }
 
+// The library can answer to any name while its list of hosts is empty, so this keeps the list from
+// being empty when HOSTS isn't set. It has to be a host that allows nothing more:
+// - It's an IP address, and the server answers to all of those anyway.
+// - A web page at a listed host may write to the server, which rules out localhost. This is the
+//   loopback network's broadcast address, and no page can be served from there.
+const placeholder_host = "127.255.255.255"
+
 // HOSTS lists the domain names that the server answers to, DATA is the folder for its data, and
 // TIME_ZONE says when the elevator's months begin.
 fn main() {
@@ -37,9 +44,7 @@ fn main() {
   named_zone =
     settings.parsed("TIME_ZONE", name => tzdata.load(name), "a time zone, such as America/Chicago")
 
-  // With no hosts at all, the library would answer to any name. It also trusts a page at any host
-  // that's listed, so this isn't localhost but the loopback's broadcast address, which has no page.
-  http_config = http.Config { max_body: 65_536, hosts: ["127.255.255.255"] }
+  http_config = http.Config { max_body: 65_536, hosts: [placeholder_host] }
 
   // The library's idempotency keys are for one address and one day, so writes.stet keeps its own.
   store_options = saved_state.Options { idempotency_key_ttl: 0s }
