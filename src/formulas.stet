@@ -2,7 +2,7 @@
 //
 // The CSV library makes nearly all of these marks. But it misses a formula's sign that's behind a
 // character which a spreadsheet might drop, such as a space, and it doubles a ' that it's given. So
-// a row with such a reason is marked here, and written by a writer that changes nothing.
+// a row with such a reason is marked here, and then written exactly as it is.
 import csv
 
 // A reason's whole cell, if it needs a mark that the library wouldn't give it.
