@@ -123,22 +123,10 @@ pub fn ledger(path: Str) -> List<Text> {
   csv.rows(sheet.body, ',')[1..].map(cells => cells.join(","))
 }
 
-// The balance in each row: the bin's wet bushels, dry bushels and moisture.
-pub fn balances(month: Str) -> List<Text> {
-  ledger("/bins/north/ledgers/{month}").map(row => row.split(',').list()[11..14].join(" "))
-}
-
 // What the manager's page does: it waits for an event, and then reads the bins.
 pub fn next_view(live: OpenStream) -> Reply {
   expect live.read_for(1s).size == 1
   anonymous().get("/bins")
-}
-
-// Reads the bins after each event, until the stream is quiet, and returns the last that it read.
-pub fn follow(live: OpenStream) -> Text {
-  var shown = ""
-  while live.next(3s).end is not :gave_up { shown = anonymous().get("/bins").body }
-  shown
 }
 
 // Adds a bin with 1,000 bushels at each of these moistures.

@@ -1,8 +1,8 @@
 // The manager's page, and the events that keep it live. test/screen.sh runs its script.
 import tasks
-import server/scenarios { anonymous }
+import server/scenarios { OpenStream, anonymous }
 import ../main { with_server }
-import ./client { add_bin, bin_names, deliver, fill_north, follow, next_view, remove_bin, withdraw }
+import ./client { add_bin, bin_names, deliver, fill_north, next_view, remove_bin, withdraw }
 
 with scenarios
 
@@ -29,6 +29,13 @@ test "an open screen is told at once, and again after each change to the bins" {
     expect withdraw("north", "5000").status() == 409
     expect live.read_for(20s).is_empty()
   })
+}
+
+// Reads the bins after each event, until the stream is quiet, and returns the last that it read.
+fn follow(live: OpenStream) -> Text {
+  var shown = ""
+  while live.next(3s).end is not :gave_up { shown = anonymous().get("/bins").body }
+  shown
 }
 
 test "after loads that come together, every screen ends on the true figures" {

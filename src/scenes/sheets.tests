@@ -3,8 +3,8 @@ import csv
 import server/scenarios { anonymous, start }
 import ../main { with_server, with_settings }
 import ./client {
-  add_bin, balances, blend_and_load_out_north, correct, deliver, fill_north, holdings, ledger,
-  mistype_north, set_clock, withdraw,
+  add_bin, blend_and_load_out_north, correct, deliver, fill_north, holdings, ledger, mistype_north,
+  set_clock, withdraw,
 }
 
 with scenarios
@@ -64,6 +64,11 @@ test "a month's ledger opens where the last one closed, and has only its own ent
       "north,closing,2027-05-31 23:59:59,,,,,,,,,0.0,0.0,,,",
     ]
   })
+}
+
+// The balance in each row: the bin's wet bushels, dry bushels and moisture.
+fn balances(month: Str) -> List<Text> {
+  ledger("/bins/north/ledgers/{month}").map(row => row.split(',').list()[11..14].join(" "))
 }
 
 test "a correction is a row in its own month, and leaves its load's month as it was" {
